@@ -1,0 +1,90 @@
+// The closed line that a drum's rim follows.
+import math { pi, tau }
+import ./point { Point }
+
+pub const board_size = 1000.0
+pub const board_center = Point(board_size / 2.0, board_size / 2.0)
+
+// An outline stays this far from the board's edges, which leaves room for the clay around it.
+pub const margin = 50.0
+
+// Coordinates are whole quarters. That makes the test for crossings exact, and lets an outline be
+// written down and read back with no change.
+pub const steps_per_unit = 4.0
+
+// The last point is joined to the first, so an outline can't be left open.
+pub type Outline { pub readonly points: List<Point> }
+
+// Moves each point onto the board, and leaves out any that repeats the one before.
+pub fn Outline.through(points: [Point]) -> Outline {
+  var kept = List<Point>()
+  for point in points.map(on_board) {
+    if kept.last() != point { kept.push(point) }
+  }
+
+  if kept.size > 1 and kept.first() == kept.last() { kept.truncate(kept.size - 1) }
+  Outline { points: kept }
+}
+
+// Goes once round the middle of the board, at the distance that `radius_at` gives for each angle.
+pub fn Outline.around_center(radius_at: fn(F64) -> F64) -> Outline {
+  count = 120
+  angles = List.filled_by(count, i => tau * F64(i) / F64(count))
+  Outline.through(angles.map(angle => board_center + Point.at_angle(angle) * radius_at(angle)))
+}
+
+pub fn Outline.circle(radius: F64) -> Outline { Outline.around_center(_ => radius) }
+
+// The nearest place that an outline can pass through.
+pub fn on_board(point: Point) -> Point { Point(snapped(point.x), snapped(point.y)) }
+
+fn snapped(coordinate: F64) -> F64 {
+  (coordinate.clamp(margin, board_size - margin) * steps_per_unit).round() / steps_per_unit
+}
+
+// Counts round and round, so the index may be negative or past the end.
+pub fn Outline.at(self, index: Int) -> Point { @points[index.floor_mod(@points.size)] }
+
+// This is positive if the outline runs clockwise on the screen.
+fn Outline.signed_area(self) -> F64 {
+  var doubled = 0.0
+  for i, point in @points { doubled += point.cross(@at(i + 1)) }
+  doubled / 2.0
+}
+
+// The diameter of a circle that has the same area.
+pub fn Outline.span(self) -> F64 { 2.0 * (@signed_area().abs() / pi).sqrt() }
+
+// The direction that leads straight out of the drum at one of the points, with a length of 1.
+pub fn Outline.outward(self, index: Int) -> Point {
+  along = @at(index + 1) - @at(index - 1)
+  quarter_turn = (pi / 2.0).copysign(@signed_area())
+  Point.at_angle(along.y.atan2(along.x) - quarter_turn)
+}
+
+// Whether the line crosses or touches itself.
+pub fn Outline.meets_itself(self) -> Bool {
+  count = @points.size
+  for later in 2..count {
+    (from, to) = (@points[later], @at(later + 1))
+
+    // The last edge is a neighbor of the first, so those two share a point by right.
+    first = if later == count - 1 { 1 } else { 0 }
+    for earlier in first..later - 1 {
+      if edges_meet(@points[earlier], @points[earlier + 1], from, to) { return true }
+    }
+  }
+
+  false
+}
+
+fn edges_meet(a: Point, b: Point, c: Point, d: Point) -> Bool {
+  ranges_overlap(a.x, b.x, c.x, d.x)
+    and ranges_overlap(a.y, b.y, c.y, d.y)
+    and (b - a).cross(c - a) * (b - a).cross(d - a) <= 0.0
+    and (d - c).cross(a - c) * (d - c).cross(b - c) <= 0.0
+}
+
+fn ranges_overlap(a: F64, b: F64, c: F64, d: F64) -> Bool {
+  max(a, b) >= min(c, d) and max(c, d) >= min(a, b)
+}
