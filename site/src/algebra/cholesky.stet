@@ -5,6 +5,16 @@ import math
 // A row of a matrix's lower half. It runs from the column `first` up to and including the diagonal.
 pub data Row { first: Size, entries: List<F64> }
 
+// Lengthens the row with zeros if it doesn't reach back to that column.
+pub fn Row.set(edit self, column: Size, entry: F64) {
+  if column < @first {
+    @entries = List.filled(@first - column, 0.0) + @entries
+    @first = column
+  }
+
+  @entries[column - @first] = entry
+}
+
 // The triangular matrix that, times its own transpose, gives the matrix that it was made from.
 pub type Factor { rows: List<Row> }
 
