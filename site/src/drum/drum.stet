@@ -1,0 +1,58 @@
+// A drum is an outline that has been accepted, together with its tones.
+import ./outline { Outline }
+import ./patches { find_split, is_one_patch }
+import ./point { Point }
+import ./skin { Skin }
+import ./vibration { Mode, mode_count, modes_of }
+
+// With fewer knots than this, the grid is too coarse to show six modes.
+const min_knots = 40
+
+// A longer rim would be slow to check while it's dragged. An ordinary one has about 120 points.
+pub const max_points = 600
+
+// `pinched_off` has the places of the knots that were cut off from the rest.
+pub type Refusal = too_long | crossed | too_small | pinched_off(List<Point>)
+
+pub type Drum { pub readonly outline: Outline, pub readonly modes: List<Mode> }
+  // Its tones are always those of its own outline.
+  claim identical(@modes, modes_of(Skin.inside(@outline)))
+  claim @modes.size == mode_count
+  claim encloses_one_patch(@outline)
+
+// A line that meets itself fences off more than one patch, however small the others are. One that
+// doesn't can still have a waist that's too thin for any thread to pass through.
+spec fn encloses_one_patch(outline: Outline) -> Bool {
+  skin = Skin.inside(outline)
+  not outline.meets_itself() and is_one_patch(skin.knots.size, skin.threads)
+}
+
+spec fn has_workable_size(outline: Outline) -> Bool {
+  outline.points.size <= max_points and Skin.inside(outline).knots.size >= min_knots
+}
+
+pub fn Drum.of(outline: Outline) -> Drum {
+  claim succeeds == (has_workable_size(outline) and encloses_one_patch(outline))
+  claim if succeeds { identical(result.outline, outline) }
+
+  if outline.points.size > max_points { fail Refusal.too_long }
+  if outline.meets_itself() { fail Refusal.crossed }
+
+  skin = Skin.inside(outline)
+  if skin.knots.size < min_knots { fail Refusal.too_small }
+  if find_split(skin.knots.size, skin.threads) is some(sides) {
+    fail Refusal.pinched_off(smaller_side(skin, sides))
+  }
+
+  Drum { outline, modes: modes_of(skin) }
+}
+
+fn smaller_side(skin: Skin, sides: [Bool]) -> List<Point> {
+  smaller = 2 * sides.count(side => side) < sides.size
+  var places = List<Point>()
+  for i, knot in skin.knots {
+    if sides[i] == smaller { places.push(knot.node.position()) }
+  }
+
+  places
+}

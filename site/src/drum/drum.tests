@@ -1,0 +1,46 @@
+import ./shapes { bow_tie, polygon, rectangle, two_rooms }
+
+expect Drum.of(bow_tie()) fails :crossed
+expect Drum.of(polygon([])) fails :too_small
+expect Drum.of(polygon([(100, 100), (900, 900)])) fails :too_small
+
+test "a drum needs forty knots" {
+  expect Drum.of(rectangle(100, 100, 14 * 25, 4 * 25)) fails :too_small
+  expect Drum.of(rectangle(100, 100, 11 * 25, 5 * 25)).modes.size == 6
+}
+
+test "a rim can't be of any length" {
+  rim = List.filled_by(601, i => Point(500.0, 500.0) + Point.at_angle(F64(i) / 100.0) * 400.0)
+  expect Drum.of(Outline.through(rim)) fails :too_long
+}
+
+test "a loop that's too small to hold a knot is still a second patch" {
+  looped = polygon([(100, 105), (615, 105), (615, 102), (610, 102), (610, 600), (100, 600)])
+  expect Drum.of(looped) fails :crossed
+}
+
+test "a waist is refused once no thread passes through it" {
+  expect Drum.of(two_rooms(495, 510)).modes.size == 6
+
+  small_room = [Point(625.0, 500.0), Point(650.0, 500.0), Point(625.0, 525.0), Point(650.0, 525.0)]
+  expect Drum.of(two_rooms(505, 520)) fails :pinched_off(places) and places == small_room
+}
+
+test "any lumpy drum has rising tones, and none is deeper than a circle of its area" (
+  lumps: [i8; 4],
+) {
+  outline = Outline.around_center(angle => {
+    var radius = 150.0
+    for i, lump in lumps {
+      radius += F64(lump) / 10.0 * (F64(i + 2) * angle + F64(i)).cos()
+    }
+
+    radius
+  })
+
+  pitches = Drum.of(outline).modes.map(mode => mode.pitch)
+  expect pitches == pitches.sorted()
+
+  // That's a theorem of Faber and Krahn, which the coarse grid blurs by a few cents.
+  expect pitches[0] >= Drum.of(Outline.circle(outline.span() / 2.0)).modes[0].pitch - 5
+}
