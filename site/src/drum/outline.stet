@@ -45,6 +45,27 @@ fn snapped(coordinate: F64) -> F64 {
 // Counts round and round, so the index may be negative or past the end.
 pub fn Outline.at(self, index: Int) -> Point { @points[index.floor_mod(@points.size)] }
 
+// The index of the point that's nearest to `place`.
+pub fn Outline.nearest_to(self, place: Point) -> Int {
+  var nearest = 0
+  for i, point in @points {
+    if point.distance_to(place) < @points[nearest].distance_to(place) { nearest = i }
+  }
+
+  nearest
+}
+
+// The top left and bottom right corners of the smallest box around it.
+pub fn Outline.bounds(self) -> (Point, Point) {
+  var low = Point(board_size, board_size), high = Point {}
+  for point in @points {
+    low = Point(min(low.x, point.x), min(low.y, point.y))
+    high = Point(max(high.x, point.x), max(high.y, point.y))
+  }
+
+  (low, high)
+}
+
 // This is positive if the outline runs clockwise on the screen.
 fn Outline.signed_area(self) -> F64 {
   var doubled = 0.0

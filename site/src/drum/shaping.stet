@@ -1,0 +1,118 @@
+// The ways of working the clay: tugging the rim, resizing the drum, and drawing a new outline.
+import ./outline { Outline, board_size, margin }
+import ./point { Point }
+
+// An outline's points are kept about this far apart, so that it looks smooth and bends anywhere.
+const shortest_edge = 6.0
+const usual_edge = 15.0
+const longest_edge = 24.0
+
+// `reach` is how much of the rim follows a tug, on each side of the point that's held.
+pub table Touch | label: Str | reach: F64 {
+  finger        | "Finger"   | 140.0
+  thumb         | "Thumb"    | 270.0
+  palm          | "Palm"     | 480.0
+}
+
+// How far each of the outline's points follows a tug at the point `held`, from 0 to 1.
+pub fn shares_of_tug(outline: Outline, held: Int, touch: Touch) -> List<F64> {
+  distances = distances_along(outline)
+  perimeter = distances[outline.points.size]
+  reach = min(touch.reach, perimeter / 3.0)
+  List.filled_by(outline.points.size, i => {
+    apart = (distances[i] - distances[held]).abs()
+    nearness = max(1.0 - (min(apart, perimeter - apart) / reach).powi(2), 0.0)
+    nearness * nearness
+  })
+}
+
+pub fn tugged(outline: Outline, held: Int, touch: Touch, shift: Point) -> Outline {
+  shares = shares_of_tug(outline, held, touch)
+  evened(Outline.through(List.filled_by(shares.size, i => outline.points[i] + shift * shares[i])))
+}
+
+// Adds points where the rim has been stretched, and drops some where it has been bunched up.
+fn evened(outline: Outline) -> Outline {
+  var points = List<Point>()
+  for i, from in outline.points {
+    is_crowded = points.last() is some(last) and last.distance_to(from) < shortest_edge
+    if not is_crowded { points.push(from) }
+
+    to = outline.at(i + 1)
+    pieces = (from.distance_to(to) / longest_edge).ceil().to_int_clamped()
+    for piece in 1..pieces { points.push(from.toward(to, F64(piece) / F64(pieces))) }
+  }
+
+  Outline.through(points)
+}
+
+// Keeps the shape, and gives it that span, or else the largest that fits on the board.
+pub fn resized(outline: Outline, span: F64) -> Outline {
+  (low, high) = outline.bounds()
+  extent = high - low
+  scale = min(span / outline.span(), (board_size - 2.0 * margin) / max(extent.x, extent.y))
+  middle = low.toward(high, 0.5)
+  new_middle = Point(fitted(middle.x, extent.x * scale), fitted(middle.y, extent.y * scale))
+  Outline.through(outline.points.map(point => new_middle + (point - middle) * scale))
+}
+
+// Moves the middle of something this wide just enough to keep it all on the board.
+fn fitted(middle: F64, width: F64) -> F64 {
+  max(min(middle, board_size - margin - width / 2.0), margin + width / 2.0)
+}
+
+// Closes a line that was drawn by hand, and smooths out the hand's wobbles.
+pub fn from_stroke(stroke: [Point]) -> Outline {
+  smoothed(Outline.through(without_overshoot(stroke)), passes: 4)
+}
+
+// A hand often runs on past where it started, which would cross the line. So this cuts the stroke
+// where its last fifth comes closest to its first.
+fn without_overshoot(stroke: [Point]) -> [Point] {
+  tail = stroke.size / 5
+  var start = 0, end = stroke.size - 1
+  for i in 0..tail {
+    for j in stroke.size - tail..stroke.size {
+      if stroke[i].distance_to(stroke[j]) < stroke[start].distance_to(stroke[end]) {
+        (start, end) = (i, j)
+      }
+    }
+  }
+
+  // Those two points may themselves be just past the crossing.
+  if tail > 0 { stroke[start + 1..end] } else { stroke }
+}
+
+// Spaces the points evenly, and rounds off the corners a little more with each pass.
+pub fn smoothed(outline: Outline, passes: Int = 1) -> Outline {
+  var smooth = respaced(outline)
+  for _ in 0..passes {
+    smooth = Outline.through(List.filled_by(smooth.points.size, i => {
+      (smooth.at(i - 1) + smooth.at(i) * 2.0 + smooth.at(i + 1)) / 4.0
+    }))
+  }
+
+  smooth
+}
+
+fn respaced(outline: Outline) -> Outline {
+  distances = distances_along(outline)
+  perimeter = distances[outline.points.size]
+  count = (perimeter / usual_edge).to_int_clamped(low: 0)
+  Outline.through(List.filled_by(count, i => {
+    distance = perimeter * F64(i) / F64(count)
+    edge = distances.partition_point(start => start <= distance) - 1
+    share = (distance - distances[edge]) / (distances[edge + 1] - distances[edge])
+    outline.at(edge).toward(outline.at(edge + 1), share)
+  }))
+}
+
+// How far along the rim each point is from the first, and then the whole way round.
+fn distances_along(outline: Outline) -> List<F64> {
+  var distances: List<F64> = [0.0]
+  for i, point in outline.points {
+    distances.push(distances[i] + point.distance_to(outline.at(i + 1)))
+  }
+
+  distances
+}

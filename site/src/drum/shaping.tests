@@ -1,0 +1,54 @@
+import math { tau }
+import ./drum { Drum }
+import ./outline { board_center }
+import ./shapes { rectangle }
+
+test "a tug moves the held point all the way, its neighbors less, and the far side not at all" {
+  circle = Outline.circle(300.0)
+  pulled = tugged(circle, 0, :thumb, Point(40.0, 0.0))
+  expect pulled.at(0) == Point(840.0, 500.0)
+
+  // The eighth point is 126 along the rim, in either direction.
+  for i in [8, -8] {
+    expect (pulled.at(i) - circle.at(i)).distance_to(Point(24.5, 0.0)) < 0.3
+  }
+
+  expect pulled.points[18..103] == circle.points[18..103]
+}
+
+test "a long tug leaves no long edges" {
+  pulled = tugged(Outline.circle(150.0), 0, :finger, Point(300.0, 0.0))
+  for i, point in pulled.points { expect point.distance_to(pulled.at(i + 1)) < 24.5 }
+}
+
+test "resizing keeps the shape, and keeps it on the board" {
+  tile = rectangle(100, 100, 300, 200)
+  expect resized(tile, tile.span() / 2.0) == rectangle(175, 150, 150, 100)
+  expect resized(tile, tile.span() * 2.0) == rectangle(50, 50, 600, 400)
+  expect resized(tile, tile.span() * 9.0) == rectangle(50, 50, 900, 600)
+}
+
+test "a circle drawn by hand is closed, whether it stops short or runs on" {
+  turns = each(0.93, 1.0, 1.01, 1.15)
+  stroke = List.filled_by(100, i => {
+    angle = turns * tau * F64(i) / 99.0
+    board_center + Point.at_angle(angle) * (300.0 + 6.0 * (angle * 7.3).sin())
+  })
+
+  expect Drum.of(from_stroke(stroke)).outline.span().is_near(600.0, 6.0)
+}
+
+test "a figure of eight keeps its crossing" {
+  stroke = List.filled_by(100, i => {
+    angle = tau * F64(i) / 100.0
+    board_center + Point(350.0 * angle.cos(), 150.0 * (2.0 * angle).sin())
+  })
+
+  expect Drum.of(from_stroke(stroke)) fails :crossed
+}
+
+test "any scribble gives a drum or a refusal" (places: List<(u8, u8)>) {
+  stroke = places.map(((x, y)) => Point(F64(x), F64(y)) * 2.0)
+  drum = Drum.of(from_stroke(stroke)) catch _ { return }
+  expect drum.modes[0].pitch <= drum.modes[1].pitch
+}
