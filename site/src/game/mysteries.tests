@@ -1,0 +1,14 @@
+test "no mystery is matched by the round drum, or by another mystery" {
+  drums = Mystery.all.map(mystery => mystery.drum()) + [round_drum()]
+  for mystery in Mystery.all {
+    target = mystery.target()
+    expect drums.count(drum => target.is_matched_by(drum)) == 1
+  }
+}
+
+test "the twins of Gordon, Webb and Wolpert have the same tones, to the cent" {
+  expect Target.of(Mystery.twins.drum(), 6, 0).is_matched_by(other_twin())
+}
+
+expect Mystery.egg.next() == :seed
+expect Mystery.twins.next() is none
