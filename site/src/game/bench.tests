@@ -1,0 +1,91 @@
+import ./mysteries { round_drum }
+
+fn held_on_the_right() -> Bench {
+  var bench = Bench(round_drum())
+  bench.start_tug(Point(810.0, 500.0), :thumb)
+  bench
+}
+
+fn right_edge(bench: Bench) -> F64 { bench.drum.outline.at(0).x }
+
+test "a drag of several moves is one step to undo and redo" {
+  var bench = held_on_the_right()
+  for x in [850.0, 900.0, 870.0] { bench.move_to(Point(x, 500.0)) }
+  bench.finish()
+  expect right_edge(bench) == 860.0
+
+  bench.undo()
+  expect bench.drum == round_drum() and not bench.can_undo()
+  bench.redo()
+  expect right_edge(bench) == 860.0
+}
+
+test "a press that doesn't move leaves nothing to undo" {
+  var bench = held_on_the_right()
+  bench.finish()
+  expect not bench.can_undo()
+}
+
+test "a tug stops at the edge of the board" {
+  var bench = held_on_the_right()
+  bench.move_to(Point(4000.0, 500.0))
+  expect right_edge(bench) == 950.0 and bench.drum.outline.at(1).x < 950.0
+}
+
+test "pushing through the far side is refused, and the last good drum is kept" {
+  var bench = held_on_the_right()
+  bench.move_to(Point(510.0, 500.0))
+  bench.move_to(Point(100.0, 500.0))
+  bench.finish()
+  expect bench.refused?.reason == :crossed and right_edge(bench) == 500.0
+}
+
+test "a refusal lifts when the rim is brought back" {
+  var bench = held_on_the_right()
+  bench.move_to(Point(100.0, 500.0))
+  bench.move_to(Point(610.0, 500.0))
+  expect bench.refused is none and right_edge(bench) == 600.0
+}
+
+test "undoing in the middle of a drag ends the drag, and keeps the step before it" {
+  var bench = Bench(round_drum())
+  bench.reshape(Outline.circle(200.0))
+  bench.start_tug(Point(700.0, 500.0), :thumb)
+  bench.move_to(Point(800.0, 500.0))
+  bench.undo()
+  bench.move_to(Point(900.0, 500.0))
+  bench.finish()
+  expect bench.drum.outline == Outline.circle(200.0)
+}
+
+type Step =
+  | tug(u8, u8, Touch)
+  | draw(u8, u8)
+  | move(u8, u8)
+  | resize(u8)
+  | finish
+  | cancel
+  | undo
+  | redo
+
+fn place(x: u8, y: u8) -> Point { Point(F64(x), F64(y)) * 4.0 }
+
+test "after any steps in any order, undoing everything gives the first drum" (steps: [Step; 8]) {
+  first = Drum.of(Outline.circle(110.0))
+  var bench = Bench(first)
+  for step in steps {
+    match step {
+      :tug(x, y, touch) => bench.start_tug(place(x, y), touch)
+      :draw(x, y) => bench.start_drawing(place(x, y))
+      :move(x, y) => bench.move_to(place(x, y))
+      :resize(span) => bench.resize(F64(span))
+      :finish => bench.finish()
+      :cancel => bench.cancel()
+      :undo => bench.undo()
+      :redo => bench.redo()
+    }
+  }
+
+  for _ in 0..=steps.size { bench.undo() }
+  expect bench.drum == first
+}
