@@ -1,0 +1,37 @@
+/* The dots are the nodes of the grid, of which there's one every 2.5% of the board. */
+.board {
+  position: relative;
+  aspect-ratio: 1;
+  border-radius: 1.25rem;
+  background: radial-gradient(#ffffff1c 1px, transparent 1.5px) 50% 50% / 2.5% 2.5%, #00000030;
+  box-shadow: inset 0 0 0 1px var(--edge);
+}
+
+svg {
+  position: absolute;
+  inset: 0;
+  width: 100%;
+  overflow: visible;
+  border-radius: inherit;
+  touch-action: none;
+  user-select: none;
+}
+
+.can-grip { cursor: grab }
+.can-grip:active { cursor: grabbing }
+
+#board * { pointer-events: none }
+
+.follower { fill: white; stroke: #3b1d10; stroke-width: 2 }
+.hand { fill: white; stroke: #3b1d10; stroke-width: 5 }
+
+.refused {
+  fill: #ff3b3b26;
+  fill-rule: evenodd;
+  stroke: var(--fault);
+  stroke-width: 6;
+  stroke-dasharray: 14 10;
+  stroke-linejoin: round;
+}
+
+.cut-off { fill: #e5252f }

@@ -1,0 +1,20 @@
+// The line under the board, which says what to do or why an outline was refused.
+import ../drum/drum { Refusal }
+import ./session
+
+table explain(reason: Refusal) -> Str {
+  :crossed        => "Refused: that rim crosses itself, so it fences off more than one patch of skin."
+  :pinched_off(_) => "Refused: that's so thin that the red dots are a separate patch of skin."
+  :too_small      => "Refused: that's too little skin to ring. Make it larger."
+  :too_long       => "Refused: there isn't enough clay for a rim that long."
+}
+
+pub view Caption() {
+  <p role="status" class="caption" class.refusal={session.bench.refused is not none}>
+    if session.bench.refused is some(refused) {
+      {explain(refused.reason)}
+    } else {
+      "Drag the rim to reshape the drum."
+    }
+  </p>
+}

@@ -1,0 +1,35 @@
+// Steps and questions that several files' page tests use.
+import test_tabs { BrowserTab, css }
+
+pub fn move_to(tab: BrowserTab, x: Int, y: Int) { tab.point_at(css("#board"), F64(x), F64(y)) }
+
+// Presses at the first place and drags through the rest, without letting go.
+pub fn hold(tab: BrowserTab, path: [(Int, Int)]) {
+  for i, (x, y) in path {
+    move_to(tab, x, y)
+    if i == 0 { tab.pointer_down() }
+  }
+}
+
+pub fn drag(tab: BrowserTab, path: [(Int, Int)]) {
+  hold(tab, path)
+  tab.pointer_up()
+}
+
+// The left, top, right and bottom of the drum that's drawn, to the nearest ten.
+pub fn extent(tab: BrowserTab, within: Str = ".board") -> List<Int> {
+  points = tab.attribute(css("{within} polygon.skin"), "points") else panic("a skin has points")
+  var xs = List<Int>(), ys = List<Int>()
+  for point in points.split(' ') {
+    (x, some(y)) = point.cut(',') else panic("a point has a comma")
+    xs.push(nearest_ten(x))
+    ys.push(nearest_ten(y))
+  }
+
+  [xs.min(), ys.min(), xs.max(), ys.max()].filter_map(edge => edge)
+}
+
+fn nearest_ten(text: Str) -> Int {
+  number = text.to_float() else panic("a coordinate is a number")
+  (number / 10.0).round().to_int_clamped() * 10
+}
