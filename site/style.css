@@ -24,5 +24,6 @@ body {
 
 h1, h2 {
   color: var(--skin);
+  font-family: var(--font-heading);
   font-weight: 500;
 }

@@ -25,6 +25,7 @@ main {
 }
 
 .bench { grid-area: bench; display: grid; gap: 0.5rem }
+.listening { grid-area: listening; display: grid; gap: 0.75rem }
 
 @media (width < 58rem) {
   .studio { max-width: 38rem; padding-inline: 0.75rem }

@@ -1,0 +1,45 @@
+// The shelf of mystery drums, and the card for the one that's being matched.
+import ../game/mysteries { Mystery, clue }
+import ./session
+
+pub view Shelf() {
+  <nav class="shelf" aria-label="Mystery drums">
+    for mystery in Mystery.all {
+      <button
+        class="plain"
+        aria-label="Mystery {mystery.numeral}"
+        aria-pressed={session.mystery == mystery}
+        on.click={session.choose(mystery)}
+      >
+        {mystery.numeral}
+      </button>
+    }
+  </nav>
+}
+
+pub view MysteryCard() {
+  <section class="mystery" aria-label="The mystery drum">
+    <Veil/>
+    <div>
+      <h2>"Mystery {session.mystery.numeral}"</h2>
+      <p class="clue">{clue(session.mystery)}</p>
+    </div>
+  </section>
+}
+
+// The same cloth covers every mystery, so it gives nothing away.
+view Veil() {
+  <svg class="veil" viewBox="0 0 100 100" role="img" aria-label="A drum under a cloth">
+    <ellipse cx="50" cy="82" rx="46" ry="9" fill="#0005"/>
+    <path
+      d="M17 32C17 16 83 16 83 32C85 50 88 64 95 78C86 86 80 77 72 84S58 81 49 87S35 80 27 84S13 84 5 78C12 64 15 50 17 32Z"
+      fill="#5d519c"
+    />
+    <path
+      d="M26 42Q25 64 19 82L27 84Q29 62 26 42M74 42Q72 64 72 84L80 81Q76 62 74 42"
+      fill="#463c7d"
+    />
+    <ellipse cx="50" cy="31" rx="33" ry="12" fill="#7d70c2"/>
+    <text x="50" y="74">"?"</text>
+  </svg>
+}

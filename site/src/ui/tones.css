@@ -1,0 +1,56 @@
+.tones { display: grid; gap: 0.4rem }
+
+header { display: flex; align-items: center; gap: 0.75rem }
+h2 { font-size: 1.3rem }
+.tally { margin-inline-end: auto; color: var(--muted-foreground) }
+.goal { color: var(--muted-foreground); font-size: 0.8rem }
+
+ol { display: grid; gap: 0.3rem; margin: 0; padding: 0; list-style: none }
+
+li {
+  --tone: var(--ember);
+  display: grid;
+  grid-template:
+    "mode yours verdict wanted"
+    "mode gauge gauge wanted" / auto auto 1fr auto;
+  align-items: center;
+  column-gap: 0.9rem;
+  margin: 0;
+  padding: 0.1rem 0.6rem 0.1rem 0.3rem;
+  border: 1px solid var(--edge);
+  border-radius: 0.8rem;
+  background: var(--card);
+  font-variant-numeric: tabular-nums;
+  white-space: nowrap;
+}
+
+li.in-tune { --tone: var(--glaze) }
+
+.yours { grid-area: yours; align-self: end; color: var(--skin); font-weight: 600 }
+.verdict { grid-area: verdict; place-self: end; color: var(--tone); font-size: 0.8rem }
+.wanted { grid-area: wanted; color: var(--veil) }
+
+.gauge {
+  grid-area: gauge;
+  position: relative;
+  height: 1.2rem;
+  background: linear-gradient(#ffffff26 0 0) center / 100% 2px no-repeat;
+}
+
+.notch, .bead { position: absolute; top: 50%; translate: -50% -50% }
+
+.notch {
+  left: 50%;
+  height: 100%;
+  border: 1px solid var(--veil);
+  border-radius: 0.25rem;
+  background: color-mix(in srgb, var(--veil) 22%, var(--card));
+}
+
+.bead {
+  width: 0.8rem;
+  aspect-ratio: 1;
+  border-radius: 50%;
+  background: var(--tone);
+  box-shadow: 0 0 0.6rem color-mix(in srgb, var(--tone) 70%, transparent);
+}
