@@ -3,8 +3,8 @@
 @palette { color: #e08a4f; gray: warm }
 
 :root {
-  --background: #1b1411;
-  --card: #271d18;
+  --background: light-dark(white, #1b1411);
+  --card: light-dark(white, #271d18);
   --radius: 10px;
   --font-heading: "Iowan Old Style", "Palatino Linotype", Palatino, Georgia, "Liberation Serif", serif;
 

@@ -1,7 +1,12 @@
+import icons { Icon }
 import ./ui/board { Board }
 import ./ui/caption { Caption }
 import ./ui/mystery_card { MysteryCard, Shelf }
+import ./ui/player
+import ./ui/speaker { Speaker, WebAudioSpeaker }
 import ./ui/tones { Tones }
+
+with Speaker = WebAudioSpeaker {}
 
 view Page() {
   <div class="dark studio">
@@ -11,6 +16,14 @@ view Page() {
         <p>"Reshape the clay until it sings like a drum that you can only hear."</p>
       </hgroup>
       <Shelf/>
+      <button
+        class="ghost icon"
+        aria-label="Mute"
+        aria-pressed={player.is_muted}
+        on.click={player.toggle_mute()}
+      >
+        <Icon name={if player.is_muted { icons.volume_x } else { icons.volume_2 }}/>
+      </button>
     </header>
     <main>
       <section class="bench" aria-label="Your drum">

@@ -47,6 +47,9 @@ pub fn Drum.of(outline: Outline) -> Drum {
   Drum { outline, modes: modes_of(skin) }
 }
 
+// The lowest mode moves all of the skin, and nothing else.
+pub fn Drum.has_skin_at(self, place: Point) -> Bool { @modes[0].surface.height_at(place) != 0.0 }
+
 fn smaller_side(skin: Skin, sides: [Bool]) -> List<Point> {
   smaller = 2 * sides.count(side => side) < sides.size
   var places = List<Point>()

@@ -3,6 +3,7 @@ import ../drum/outline { board_size }
 import ../drum/point { Point }
 import ../drum/shaping { shares_of_tug }
 import ../game/bench { Refused }
+import ./player
 import ./pottery { Pot, svg_points }
 import ./session
 
@@ -34,6 +35,8 @@ fn press(event: PointerEvent) {
   if is_near_rim(place) {
     @hand = place
     session.start_tug(place)
+  } else if session.drum.has_skin_at(place) {
+    player.tap(place)
   }
 }
 

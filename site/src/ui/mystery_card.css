@@ -37,3 +37,12 @@ h2 { font-size: 1.3rem }
 .clue { margin-block: 0.1rem 0.6rem; color: #d3cbf2; font: italic 1rem/1.25 var(--font-heading) }
 
 .veil text { fill: #e6e0ff; font: 30px var(--font-heading); text-anchor: middle }
+
+.hear { border: none; background: var(--veil); color: #1d1638; font-weight: 600 }
+.hear:hover { background: #cfc6fa }
+
+@media (prefers-reduced-motion: no-preference) {
+  .ringing { transform-origin: 50% 85%; animation: ring 0.16s ease-in-out infinite alternate }
+}
+
+@keyframes ring { to { scale: 1.02 0.96 } }

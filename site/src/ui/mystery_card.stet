@@ -1,5 +1,7 @@
 // The shelf of mystery drums, and the card for the one that's being matched.
+import icons { Icon }
 import ../game/mysteries { Mystery, clue }
+import ./player
 import ./session
 
 pub view Shelf() {
@@ -23,13 +25,22 @@ pub view MysteryCard() {
     <div>
       <h2>"Mystery {session.mystery.numeral}"</h2>
       <p class="clue">{clue(session.mystery)}</p>
+      <button class="hear" on.click={player.recite(:mystery)}>
+        <Icon name={icons.ear}/>"Hear the mystery"
+      </button>
     </div>
   </section>
 }
 
 // The same cloth covers every mystery, so it gives nothing away.
 view Veil() {
-  <svg class="veil" viewBox="0 0 100 100" role="img" aria-label="A drum under a cloth">
+  <svg
+    class="veil"
+    class.ringing={player.sounding?.singer == :mystery}
+    viewBox="0 0 100 100"
+    role="img"
+    aria-label="A drum under a cloth"
+  >
     <ellipse cx="50" cy="82" rx="46" ry="9" fill="#0005"/>
     <path
       d="M17 32C17 16 83 16 83 32C85 50 88 64 95 78C86 86 80 77 72 84S58 81 49 87S35 80 27 84S13 84 5 78C12 64 15 50 17 32Z"

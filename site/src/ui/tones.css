@@ -28,7 +28,13 @@ li.in-tune { --tone: var(--glaze) }
 
 .yours { grid-area: yours; align-self: end; color: var(--skin); font-weight: 600 }
 .verdict { grid-area: verdict; place-self: end; color: var(--tone); font-size: 0.8rem }
-.wanted { grid-area: wanted; color: var(--veil) }
+
+.mode { grid-area: mode; border-radius: 0.6rem; transition: background 0.2s }
+.mode.sounding { background: color-mix(in srgb, var(--tone) 45%, transparent) }
+
+.wanted { grid-area: wanted; border-color: #b9aef033; background: #2c2545; color: var(--veil) }
+.wanted:hover { border-color: var(--veil) }
+.wanted.sounding { background: var(--veil); color: #1d1638 }
 
 .gauge {
   grid-area: gauge;

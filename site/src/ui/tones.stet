@@ -1,6 +1,8 @@
 // The list of tones, each on a gauge that has its target in the middle.
+import icons { Icon }
 import ../drum/pitch
 import ../game/score { Reading }
+import ./player
 import ./session
 
 // A gauge shows gaps up to an octave, and magnifies those that are under `fine_gap` cents.
@@ -29,9 +31,10 @@ pub view Tones() {
     <header>
       <h2>"Your tones"</h2>
       <p role="status" class="tally">"{@in_tune} of {session.readings.size} in tune"</p>
+      <button on.click={player.recite(:yours)}><Icon name={icons.drum}/>"Hear yours"</button>
     </header>
     <ol>
-      for i, reading in session.readings key i { <Tone reading={reading}/> }
+      for i, reading in session.readings key i { <Tone tone={i} reading={reading}/> }
     </ol>
     <p class="goal">
       "Slide every bead into its notch, within {session.target.tolerance} cents of the mystery's tone. 100 cents make a semitone."
@@ -39,14 +42,29 @@ pub view Tones() {
   </section>
 }
 
-view Tone(reading: Reading) {
+view Tone(tone: Int, reading: Reading) {
   <li class.in-tune={reading.verdict == :in_tune}>
+    <button
+      class="plain mode"
+      class.sounding={player.is_sounding(:yours, tone)}
+      aria-label="Your tone {tone + 1}"
+      on.click={player.play_tone(:yours, tone)}
+    >
+      "{tone + 1}"
+    </button>
     <span class="yours">{in_hertz(reading.pitch)}</span>
     <span class="verdict">{describe(reading)}</span>
     <div class="gauge" aria-hidden="true">
       <div class="notch" style.width="{2.0 * gauge_offset(session.target.tolerance)}%"></div>
       <div class="bead" style.left="{50.0 + gauge_offset(reading.gap())}%"></div>
     </div>
-    <span class="wanted">{in_hertz(reading.wanted)}</span>
+    <button
+      class="small wanted"
+      class.sounding={player.is_sounding(:mystery, tone)}
+      aria-label="The mystery's tone {tone + 1}, {in_hertz(reading.wanted)}"
+      on.click={player.play_tone(:mystery, tone)}
+    >
+      <Icon name={icons.ear}/>{in_hertz(reading.wanted)}
+    </button>
   </li>
 }

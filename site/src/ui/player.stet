@@ -1,0 +1,82 @@
+// Decides what's heard, and when.
+import ../drum/point { Point }
+import ../game/mysteries { Mystery }
+import ../game/voice { Singer }
+import ./session
+import ./speaker { Speaker }
+
+const chord_time = 1300ms
+const tone_time = 650ms
+
+// `tone` is none if they're all sounding together.
+pub data Sound { singer: Singer, tone: Int?, strengths: List<F64> }
+
+pub var is_muted = false
+pub var sounding: Sound? = none
+
+live tone_count = session.readings.size
+
+pub fn is_sounding(singer: Singer, tone: Int) -> Bool {
+  @sounding is some(sound) and sound.singer == singer and (sound.tone else tone) == tone
+}
+
+pub fn toggle_mute() {
+  @is_muted = not @is_muted
+  Speaker.hush()
+}
+
+// Strikes a drum, and then plays its tones one at a time.
+pub fn recite(singer: Singer) {
+  play([together(singer)] + List.filled_by(@tone_count, tone => alone(singer, tone)))
+}
+
+pub fn play_tone(singer: Singer, tone: Int) { play([alone(singer, tone)]) }
+
+pub fn tap(spot: Point) {
+  play([
+    Sound { singer: :yours, tone: none, strengths: voice.tap(@tone_count, session.drum, spot) },
+  ])
+}
+
+fn together(singer: Singer) -> Sound {
+  Sound { singer, tone: none, strengths: voice.even_strike(@tone_count) }
+}
+
+fn alone(singer: Singer, tone: Int) -> Sound {
+  Sound { singer, tone, strengths: voice.one_tone(@tone_count, tone) }
+}
+
+action play(sounds: List<Sound>) {
+  restart if running
+
+  for sound in sounds {
+    @sounding = sound
+    if not @is_muted {
+      Speaker.strike(voice.chord(session.readings, sound.singer, sound.strengths))
+    }
+
+    await sleep(if sound.tone is none { chord_time } else { tone_time })
+  }
+
+  @sounding = none
+}
+
+live is_being_shaped = session.bench.gesture is :tugging(_, _, _) | :sizing
+var followed: Mystery? = none
+
+// A change to the drum cuts off whatever was sounding, so an old outline is never heard. The drum
+// hums while it's being shaped, and rings once when it has its new shape.
+task follow_drum {
+  restart on session.readings, @is_being_shaped
+
+  play.stop()
+  @sounding = none
+  if @followed != session.mystery {
+    @followed = session.mystery
+    Speaker.hush()
+  } else if not @is_being_shaped {
+    play([together(:yours)])
+  } else if not @is_muted {
+    Speaker.hum(voice.chord(session.readings, :yours, voice.even_strike(@tone_count)))
+  }
+}

@@ -1,0 +1,80 @@
+import test_tabs { css, open_tab, wait }
+import ../drum/pitch
+import ../game/voice { Note }
+import ./hands { drag, hold }
+
+type SilentSpeaker {}
+
+SilentSpeaker is Speaker {
+  fn strike(self, _notes: [Note]) {}
+  fn hum(self, _notes: [Note]) {}
+  fn hush(self) {}
+}
+
+with test_tabs, Speaker = SilentSpeaker {}
+
+fn audible(notes: [Note]) -> List<Text> {
+  notes.filter(note => note.volume > 0.01).map(note => "{pitch.hertz(note.pitch).to_fixed(0)} Hz")
+}
+
+fn strikes() -> List<Text> {
+  Speaker.strike.calls.map(call => audible(call.args.notes).join(", "))
+}
+
+test "each drum is struck, and then plays its listed tones in turn" {
+  tab = open_tab("/")
+  tab.click("Hear the mystery")
+  wait(4s)
+  expect strikes() == ["196 Hz, 293 Hz, 327 Hz", "196 Hz", "293 Hz", "327 Hz"]
+
+  tab.click("Hear yours")
+  wait(4s)
+  expect strikes()[4..] == ["220 Hz, 350 Hz, 350 Hz", "220 Hz", "350 Hz", "350 Hz"]
+}
+
+test "one tone of either drum can be heard alone, and its button lights up" {
+  tab = open_tab("/")
+  tab.click("Your tone 2")
+  tab.click(css(".wanted", text: "293 Hz"))
+  expect strikes() == ["350 Hz", "293 Hz"]
+  expect tab.texts(css(".tones .sounding")) == ["293 Hz"]
+}
+
+test "a tap in the middle of the skin sounds the lowest tone, and one off the skin is silent" {
+  tab = open_tab("/")
+  drag(tab, [(500, 500)])
+  drag(tab, [(80, 80)])
+  expect strikes() == ["220 Hz"]
+}
+
+test "what's heard during and after a drag is what's listed" {
+  tab = open_tab("/")
+  hold(tab, [(800, 500), (900, 500)])
+  hummed = Speaker.hum.calls.map(call => audible(call.args.notes))
+  expect hummed.first() != hummed.last() and hummed.last() == tab.texts(css(".yours"))
+
+  tab.pointer_up()
+  expect strikes() == [tab.texts(css(".yours")).join(", ")]
+}
+
+test "choosing another mystery stops the last one's recital" {
+  tab = open_tab("/")
+  tab.click("Mystery VIII")
+  tab.click("Hear the mystery")
+  hushes = Speaker.hush.calls.size
+  tab.click("Mystery I")
+  wait(3s)
+  expect strikes().size == 1 and Speaker.hush.calls.size == hushes + 1
+}
+
+test "nothing is played while the sound is muted" {
+  tab = open_tab("/")
+  tab.click("Mute")
+  tab.click("Hear yours")
+  drag(tab, [(800, 500), (900, 500)])
+  expect strikes().is_empty() and Speaker.hum.calls.is_empty()
+
+  tab.click("Mute")
+  tab.click("Hear yours")
+  expect strikes().size == 1
+}
