@@ -1,10 +1,14 @@
 import icons { Icon }
+import site
 import ./ui/board { Board }
 import ./ui/caption { Caption }
 import ./ui/mystery_card { MysteryCard, Shelf }
 import ./ui/player
 import ./ui/speaker { Speaker, WebAudioSpeaker }
 import ./ui/tones { Tones }
+
+// The tones are worked out at every move of a drag, so that part runs as Wasm.
+const config = site.Config { wasm: ["site/src/algebra/subspace"] }
 
 with Speaker = WebAudioSpeaker {}
 

@@ -14,7 +14,7 @@ const max_rounds = 300
 const tolerance = 1e-6
 
 // The smallest value comes first, and each vector has a length of 1.
-pub fn smallest_eigenpairs(matrix: [Row], count: Size) -> List<Eigenpair> {
+export fn smallest_eigenpairs(matrix: [Row], count: Size) -> List<Eigenpair> {
   require count + spare_guesses <= matrix.size
 
   factor = Factor.of(matrix)

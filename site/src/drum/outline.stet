@@ -66,6 +66,12 @@ pub fn Outline.bounds(self) -> (Point, Point) {
   (low, high)
 }
 
+// The middle and the width of the smallest square around it.
+pub fn Outline.square_around(self) -> (Point, F64) {
+  (low, high) = @bounds()
+  (low.toward(high, 0.5), max(high.x - low.x, high.y - low.y))
+}
+
 // This is positive if the outline runs clockwise on the screen.
 fn Outline.signed_area(self) -> F64 {
   var doubled = 0.0

@@ -25,6 +25,19 @@ pub fn Surface.height_at(self, point: Point) -> F64 {
   )
 }
 
+// Points uphill, and is as long as the rise over one unit of the board.
+pub fn Surface.slope_at(self, point: Point) -> Point {
+  (right, down) = (Point(0.5, 0.0), Point(0.0, 0.5))
+  Point(
+    @height_at(point + right) - @height_at(point - right),
+    @height_at(point + down) - @height_at(point - down),
+  )
+}
+
+pub fn Surface.add(edit self, other: Surface, amount: F64) {
+  for i, height in other.heights { @heights[i] += height * amount }
+}
+
 fn blend(from: F64, to: F64, share: F64) -> F64 { from + (to - from) * share }
 
 test "between nodes, the height is blended from those around" {

@@ -6,6 +6,7 @@ import ../game/bench { Refused }
 import ./player
 import ./pottery { Pot, svg_points }
 import ./session
+import ./skins { MovingSkin }
 
 // A press this close to the rim takes hold of it.
 const grip_distance = 55.0
@@ -63,6 +64,7 @@ pub view Board() {
     <svg viewBox="0 0 {board_size} {board_size}" aria-hidden="true">
       <Pot outline={session.drum.outline}/>
     </svg>
+    <MovingSkin/>
     <svg
       id="board"
       viewBox="0 0 {board_size} {board_size}"

@@ -1,10 +1,10 @@
-import test_tabs { css, open_tab }
-import ./hands { drag, extent, hold }
+import test_tabs { css }
+import ./hands { drag, extent, hold, open_page }
 
 with test_tabs
 
 test "the rim follows a drag, and stops following when it's let go" {
-  tab = open_tab("/")
+  tab = open_page()
   expect extent(tab) == [200, 200, 800, 800]
   drag(tab, [(800, 500), (900, 500)])
   hands.move_to(tab, 930, 500)
@@ -12,14 +12,14 @@ test "the rim follows a drag, and stops following when it's let go" {
 }
 
 test "a drag that starts away from the rim changes nothing" {
-  tab = open_tab("/")
+  tab = open_page()
   drag(tab, [(500, 500), (900, 500)])
   drag(tab, [(60, 60), (300, 300)])
   expect extent(tab) == [200, 200, 800, 800]
 }
 
 test "pushing the rim through the far side is refused" {
-  tab = open_tab("/")
+  tab = open_page()
   drag(tab, [(800, 500), (100, 500)])
   expect tab.has_text(css(".caption"), "more than one patch of skin")
   expect tab.count(css(".refused")) == 1
@@ -30,14 +30,14 @@ test "pushing the rim through the far side is refused" {
 }
 
 test "pinching the drum in two is refused, and the part that's cut off is marked" {
-  tab = open_tab("/")
+  tab = open_page()
   hold(tab, [(800, 500), (212, 500)])
   expect tab.has_text(css(".caption"), "the red dots are a separate patch")
   expect tab.count(css(".cut-off")) > 50
 }
 
 test "a second finger is ignored, and an interrupted touch is taken back" {
-  tab = open_tab("/")
+  tab = open_page()
   tab.finger_down(css("#board"), 800.0, 500.0)
   tab.finger_down(css("#board"), 200.0, 500.0, finger: 2)
   tab.finger_move(css("#board"), 100.0, 500.0, finger: 2)

@@ -1,5 +1,13 @@
 // Steps and questions that several files' page tests use.
-import test_tabs { BrowserTab, css }
+import test_tabs { BrowserTab, css, open_blank_tab }
+
+// The skin is painted at every frame, which is slow without a GPU, so these tabs have few frames.
+pub fn open_page(address: Str = "/", browser: Str = "tab") -> BrowserTab {
+  tab = open_blank_tab(browser: browser)
+  tab.set_frame_rate(4)
+  tab.visit(address)
+  tab
+}
 
 pub fn move_to(tab: BrowserTab, x: Int, y: Int) { tab.point_at(css("#board"), F64(x), F64(y)) }
 

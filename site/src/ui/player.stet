@@ -16,6 +16,15 @@ pub var sounding: Sound? = none
 
 live tone_count = session.readings.size
 
+// The board shows whatever the player's drum is sounding, and otherwise the tone that they chose.
+var chosen_tone = 1
+pub live watched = min(@chosen_tone, @tone_count - 1)
+
+pub live shown_strengths = match @sounding {
+  some(sound) if sound.singer == :yours => sound.strengths
+  else => voice.one_tone(@tone_count, @watched)
+}
+
 pub fn is_sounding(singer: Singer, tone: Int) -> Bool {
   @sounding is some(sound) and sound.singer == singer and (sound.tone else tone) == tone
 }
@@ -30,7 +39,10 @@ pub fn recite(singer: Singer) {
   play([together(singer)] + List.filled_by(@tone_count, tone => alone(singer, tone)))
 }
 
-pub fn play_tone(singer: Singer, tone: Int) { play([alone(singer, tone)]) }
+pub fn play_tone(singer: Singer, tone: Int) {
+  if singer == :yours { @chosen_tone = tone }
+  play([alone(singer, tone)])
+}
 
 pub fn tap(spot: Point) {
   play([

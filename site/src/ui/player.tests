@@ -1,7 +1,7 @@
-import test_tabs { css, open_tab, wait }
+import test_tabs { css, wait }
 import ../drum/pitch
 import ../game/voice { Note }
-import ./hands { drag, hold }
+import ./hands { drag, hold, open_page }
 
 type SilentSpeaker {}
 
@@ -22,7 +22,7 @@ fn strikes() -> List<Text> {
 }
 
 test "each drum is struck, and then plays its listed tones in turn" {
-  tab = open_tab("/")
+  tab = open_page()
   tab.click("Hear the mystery")
   wait(4s)
   expect strikes() == ["196 Hz, 293 Hz, 327 Hz", "196 Hz", "293 Hz", "327 Hz"]
@@ -33,7 +33,7 @@ test "each drum is struck, and then plays its listed tones in turn" {
 }
 
 test "one tone of either drum can be heard alone, and its button lights up" {
-  tab = open_tab("/")
+  tab = open_page()
   tab.click("Your tone 2")
   tab.click(css(".wanted", text: "293 Hz"))
   expect strikes() == ["350 Hz", "293 Hz"]
@@ -41,14 +41,14 @@ test "one tone of either drum can be heard alone, and its button lights up" {
 }
 
 test "a tap in the middle of the skin sounds the lowest tone, and one off the skin is silent" {
-  tab = open_tab("/")
+  tab = open_page()
   drag(tab, [(500, 500)])
   drag(tab, [(80, 80)])
   expect strikes() == ["220 Hz"]
 }
 
 test "what's heard during and after a drag is what's listed" {
-  tab = open_tab("/")
+  tab = open_page()
   hold(tab, [(800, 500), (900, 500)])
   hummed = Speaker.hum.calls.map(call => audible(call.args.notes))
   expect hummed.first() != hummed.last() and hummed.last() == tab.texts(css(".yours"))
@@ -58,7 +58,7 @@ test "what's heard during and after a drag is what's listed" {
 }
 
 test "choosing another mystery stops the last one's recital" {
-  tab = open_tab("/")
+  tab = open_page()
   tab.click("Mystery VIII")
   tab.click("Hear the mystery")
   hushes = Speaker.hush.calls.size
@@ -68,7 +68,7 @@ test "choosing another mystery stops the last one's recital" {
 }
 
 test "nothing is played while the sound is muted" {
-  tab = open_tab("/")
+  tab = open_page()
   tab.click("Mute")
   tab.click("Hear yours")
   drag(tab, [(800, 500), (900, 500)])

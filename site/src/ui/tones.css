@@ -29,7 +29,22 @@ li.in-tune { --tone: var(--glaze) }
 .yours { grid-area: yours; align-self: end; color: var(--skin); font-weight: 600 }
 .verdict { grid-area: verdict; place-self: end; color: var(--tone); font-size: 0.8rem }
 
-.mode { grid-area: mode; border-radius: 0.6rem; transition: background 0.2s }
+.mode {
+  grid-area: mode;
+  position: relative;
+  width: 5.5rem;
+  margin-block: 0.2rem;
+  padding: 0.35rem;
+  border-radius: 0.6rem;
+  transition: background 0.2s;
+}
+
+/* A longer list has smaller pictures, so that it stays beside the board. */
+ol:has(li:nth-child(5)) .mode { width: 3.6rem }
+
+.mode small { position: absolute; top: 0; left: 0.2rem; font-size: 0.7rem }
+.mode:hover { background: var(--edge) }
+.mode[aria-pressed="true"] { box-shadow: inset 0 0 0 1px #ecd9b480 }
 .mode.sounding { background: color-mix(in srgb, var(--tone) 45%, transparent) }
 
 .wanted { grid-area: wanted; border-color: #b9aef033; background: #2c2545; color: var(--veil) }

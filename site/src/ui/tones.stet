@@ -4,6 +4,7 @@ import ../drum/pitch
 import ../game/score { Reading }
 import ./player
 import ./session
+import ./skins { ModePicture }
 
 // A gauge shows gaps up to an octave, and magnifies those that are under `fine_gap` cents.
 const widest_gap = 1200.0
@@ -48,9 +49,11 @@ view Tone(tone: Int, reading: Reading) {
       class="plain mode"
       class.sounding={player.is_sounding(:yours, tone)}
       aria-label="Your tone {tone + 1}"
+      aria-pressed={player.watched == tone}
       on.click={player.play_tone(:yours, tone)}
     >
-      "{tone + 1}"
+      <ModePicture tone={tone}/>
+      <small>"{tone + 1}"</small>
     </button>
     <span class="yours">{in_hertz(reading.pitch)}</span>
     <span class="verdict">{describe(reading)}</span>

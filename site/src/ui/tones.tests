@@ -1,10 +1,10 @@
-import test_tabs { css, open_tab }
-import ./hands { drag, hold }
+import test_tabs { css }
+import ./hands { drag, hold, open_page }
 
 with test_tabs
 
 test "the round drum's tones are listed beside the first mystery's" {
-  tab = open_tab("/")
+  tab = open_page()
 
   // A circle's second and third tones are 1.59 times its first.
   expect tab.texts(css(".yours")) == ["220 Hz", "350 Hz", "350 Hz"]
@@ -15,7 +15,7 @@ test "the round drum's tones are listed beside the first mystery's" {
 }
 
 test "a later mystery lists more tones, and is stricter" {
-  tab = open_tab("/")
+  tab = open_page()
   tab.click("Mystery VIII")
   expect tab.texts(css(".verdict"))
     == ["491 cents low", "In tune", "301 cents low", "In tune", "84 cents low", "163 cents low"]
@@ -24,7 +24,7 @@ test "a later mystery lists more tones, and is stricter" {
 }
 
 test "a bead is in its notch if its tone is in tune, and left of it if that's low" {
-  tab = open_tab("/")
+  tab = open_page()
   tab.click("Mystery VIII")
   notches = tab.bounding_boxes(css(".notch"))
   for i, bead in tab.bounding_boxes(css(".bead")) {
@@ -34,7 +34,7 @@ test "a bead is in its notch if its tone is in tune, and left of it if that's lo
 }
 
 test "the tones slide during a drag, and come back if the rim does" {
-  tab = open_tab("/")
+  tab = open_page()
   hold(tab, [(800, 500), (900, 500)])
   [first, second, third] = tab.texts(css(".yours")) else panic("three tones are listed")
   expect first < "220 Hz" and second < third < "350 Hz"
@@ -43,7 +43,7 @@ test "the tones slide during a drag, and come back if the rim does" {
 }
 
 test "a refused outline changes no tone" {
-  tab = open_tab("/")
+  tab = open_page()
   drag(tab, [(800, 500), (100, 500)])
   expect tab.texts(css(".yours")) == ["220 Hz", "350 Hz", "350 Hz"]
 }
