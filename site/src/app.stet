@@ -6,6 +6,7 @@ import ./ui/mystery_card { MysteryCard, Shelf }
 import ./ui/player
 import ./ui/speaker { Speaker, WebAudioSpeaker }
 import ./ui/tones { Tones }
+import ./ui/toolbox { SizeSlider, Toolbox }
 
 // The tones are worked out at every move of a drag, so that part runs as Wasm.
 const config = site.Config { wasm: ["site/src/algebra/subspace"] }
@@ -30,8 +31,10 @@ view Page() {
       </button>
     </header>
     <main>
+      <Toolbox/>
       <section class="bench" aria-label="Your drum">
         <Board/>
+        <SizeSlider/>
         <Caption/>
       </section>
       <div class="listening">

@@ -25,6 +25,13 @@ svg {
 .follower { fill: white; stroke: #3b1d10; stroke-width: 2 }
 .hand { fill: white; stroke: #3b1d10; stroke-width: 5 }
 
+.drawing { cursor: crosshair }
+.drawing > :global(:not(#board)) { filter: brightness(0.3) }
+
+.stroke, .closing { stroke: var(--ember); stroke-linecap: round; stroke-linejoin: round }
+.stroke { fill: none; stroke-width: 14 }
+.closing { fill: #ecd9b433; stroke-width: 6; stroke-dasharray: 0 16 }
+
 .refused {
   fill: #ff3b3b26;
   fill-rule: evenodd;

@@ -33,7 +33,9 @@ fn press(event: PointerEvent) {
 
   place = place_of(event)
   @gripping_pointer = event.id
-  if is_near_rim(place) {
+  if session.has_pen {
+    session.start_drawing(place)
+  } else if is_near_rim(place) {
     @hand = place
     session.start_tug(place)
   } else if session.drum.has_skin_at(place) {
@@ -60,7 +62,7 @@ fn release(event: PointerEvent, is_interrupted: Bool = false) {
 }
 
 pub view Board() {
-  <div class="board">
+  <div class="board" class.drawing={session.has_pen}>
     <svg viewBox="0 0 {board_size} {board_size}" aria-hidden="true">
       <Pot outline={session.drum.outline}/>
     </svg>
@@ -76,7 +78,8 @@ pub view Board() {
       on.pointerleave={@hand = none}
     >
       if session.bench.refused is some(refused) { <RefusedOutline refused={refused}/> }
-      if @hand is some(place) { <Hand place={place}/> }
+      if session.bench.gesture is :drawing(stroke) { <Stroke points={stroke}/> }
+      if @hand is some(place) and not session.has_pen { <Hand place={place}/> }
     </svg>
   </div>
 }
@@ -86,12 +89,18 @@ view Hand(place: Point) {
   outline = session.drum.outline
   held = outline.nearest_to(place)
 
-  for i, share in shares_of_tug(outline, held, :thumb) key i {
+  for i, share in shares_of_tug(outline, held, session.touch) key i {
     if share > 0.02 {
       <circle class="follower" cx={outline.at(i).x} cy={outline.at(i).y} r={2.5 + 7.0 * share}/>
     }
   }
   <circle class="hand" cx={outline.at(held).x} cy={outline.at(held).y} r="19"/>
+}
+
+// The dotted line shows how the stroke will be closed.
+view Stroke(points: [Point]) {
+  <polygon class="closing" points={svg_points(points)}/>
+  <polyline class="stroke" points={svg_points(points)}/>
 }
 
 view RefusedOutline(refused: Refused) {

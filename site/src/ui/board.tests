@@ -31,6 +31,7 @@ test "pushing the rim through the far side is refused" {
 
 test "pinching the drum in two is refused, and the part that's cut off is marked" {
   tab = open_page()
+  tab.click("Thumb")
   hold(tab, [(800, 500), (212, 500)])
   expect tab.has_text(css(".caption"), "the red dots are a separate patch")
   expect tab.count(css(".cut-off")) > 50

@@ -13,8 +13,10 @@ pub view Caption() {
   <p role="status" class="caption" class.refusal={session.bench.refused is not none}>
     if session.bench.refused is some(refused) {
       {explain(refused.reason)}
+    } else if session.has_pen {
+      "Draw one loop, anywhere on the board. It closes when you let go."
     } else {
-      "Drag the rim to reshape the drum."
+      "Drag the rim to reshape the drum, or tap the skin to strike it. Sand gathers where the skin keeps still."
     }
   </p>
 }

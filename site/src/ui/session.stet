@@ -1,10 +1,14 @@
 // The state of the game, and everything that a player can do to it.
 import ../drum/point { Point }
+import ../drum/shaping { Touch }
 import ../game/bench { Bench }
 import ../game/mysteries { Mystery, round_drum }
 
 pub var mystery = Mystery.egg
 pub var bench = Bench(round_drum())
+pub var touch = Touch.palm
+pub var has_pen = false
+
 pub live drum = @bench.drum
 pub live target = @mystery.target()
 pub live readings = @target.readings(@drum)
@@ -15,7 +19,34 @@ pub fn choose(chosen: Mystery) {
   @bench = Bench(round_drum())
 }
 
-pub fn start_tug(place: Point) { @bench.start_tug(place, :thumb) }
+pub fn use_touch(chosen: Touch) {
+  @touch = chosen
+  @has_pen = false
+  cancel()
+}
+
+pub fn use_pen() {
+  @has_pen = true
+  cancel()
+}
+
+pub fn start_tug(place: Point) { @bench.start_tug(place, @touch) }
+pub fn start_drawing(place: Point) { @bench.start_drawing(place) }
 pub fn move_to(place: Point) { @bench.move_to(place) }
-pub fn finish() { @bench.finish() }
 pub fn cancel() { @bench.cancel() }
+
+// The pen is put down once a drawing is accepted, since the next thing to do is to tug it.
+pub fn finish() {
+  @bench.finish()
+  if @bench.refused is none { @has_pen = false }
+}
+
+pub fn resize(span: F64) { @bench.resize(span) }
+
+pub fn finish_resizing() {
+  if @bench.gesture is :sizing { @bench.finish() }
+}
+
+pub fn undo() { @bench.undo() }
+pub fn redo() { @bench.redo() }
+pub fn start_over() { @bench.reshape(round_drum().outline) }

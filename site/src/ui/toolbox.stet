@@ -1,0 +1,58 @@
+// The tools beside the board, and the slider under it.
+import icons { Icon }
+import ../drum/shaping { Touch }
+import ./session
+
+pub view Toolbox() {
+  <div class="toolbox">
+    <div role="group" aria-label="Tools">
+      for touch in Touch.all {
+        <button
+          class="plain"
+          aria-pressed={session.touch == touch and not session.has_pen}
+          on.click={session.use_touch(touch)}
+        >
+          <Bump width={touch.reach / 48.0}/>{touch.label}
+        </button>
+      }
+      <button class="plain" aria-pressed={session.has_pen} on.click={session.use_pen()}>
+        <Icon name={icons.pencil}/>"Draw"
+      </button>
+    </div>
+    <div role="group" aria-label="Steps">
+      <button class="plain" disabled={not session.bench.can_undo()} on.click={session.undo()}>
+        <Icon name={icons.undo_2}/>"Undo"
+      </button>
+      <button class="plain" disabled={not session.bench.can_redo()} on.click={session.redo()}>
+        <Icon name={icons.redo_2}/>"Redo"
+      </button>
+      <button class="plain" on.click={session.start_over()}>
+        <Icon name={icons.circle}/>"Reset"
+      </button>
+    </div>
+  </div>
+}
+
+// An icon of the bump that a tug raises.
+view Bump(width: F64) {
+  <svg class="bump" viewBox="-12 -12 24 24" aria-hidden="true">
+    <path d="M-11 7H{-width}C{-width / 2.0} 7 {-width / 2.0} -7 0 -7S{width / 2.0} 7 {width} 7H11"/>
+  </svg>
+}
+
+pub view SizeSlider() {
+  <label class="size">
+    "Size"
+    // A slider that's let go where it began sends no change, so the pointer's events end it too.
+    <input
+      type="range"
+      min="200"
+      max="900"
+      value={session.drum.outline.span().round().to_int_clamped()}
+      on.input={session.resize(F64(value))}
+      on.change={session.finish_resizing()}
+      on.pointerup={session.finish_resizing()}
+      on.pointercancel={session.finish_resizing()}
+    />
+  </label>
+}

@@ -1,0 +1,65 @@
+import test_tabs { css }
+import ./hands { drag, extent, hold, open_page }
+
+with test_tabs
+
+test "a finger moves less of the rim than a palm" {
+  tab = open_page()
+  tab.click("Finger")
+  drag(tab, [(800, 500), (900, 500)])
+  [by_finger, ..] = tab.texts(css(".yours")) else panic("tones are listed")
+  tab.click("Undo")
+  tab.click("Palm")
+  drag(tab, [(800, 500), (900, 500)])
+  expect tab.texts(css(".yours"))[0] < by_finger < "220 Hz"
+}
+
+test "a drawn outline is closed and becomes the drum, which can then be tugged" {
+  tab = open_page()
+  tab.click("Draw")
+  hold(tab, [(100, 300), (700, 300), (700, 700), (100, 700)])
+  expect tab.count(css(".stroke")) == 1
+  tab.pointer_up()
+  expect extent(tab) == [100, 300, 700, 700] and tab.count(css(".stroke")) == 0
+
+  // These come from the formula for a rectangle of 24 cells by 16.
+  expect tab.texts(css(".yours")) == ["259 Hz", "359 Hz", "452 Hz"]
+
+  drag(tab, [(700, 500), (800, 500)])
+  expect extent(tab) == [100, 300, 800, 700]
+}
+
+test "a figure of eight and a dot are refused, and the pen stays in hand" {
+  tab = open_page()
+  tab.click("Draw")
+  drag(tab, [(100, 300), (900, 700), (900, 300), (100, 700)])
+  expect tab.has_text(css(".caption"), "more than one patch of skin")
+  drag(tab, [(500, 500)])
+  expect tab.has_text(css(".caption"), "too little skin")
+  expect extent(tab) == [200, 200, 800, 800] and tab.is_disabled("Undo")
+}
+
+test "half the size is an octave higher, and each step can be undone and redone" {
+  tab = open_page()
+  tab.type("Size", "300")
+  expect extent(tab) == [350, 350, 650, 650]
+  expect tab.texts(css(".yours"))[0] is "438 Hz" | "439 Hz" | "440 Hz"
+
+  tab.click("Reset")
+  expect tab.value("Size") == "600" and tab.is_disabled("Redo")
+  tab.click("Undo")
+  expect tab.value("Size") == "300"
+  tab.click("Undo")
+  expect tab.value("Size") == "600" and tab.is_disabled("Undo")
+  tab.click("Redo")
+  expect tab.value("Size") == "300"
+}
+
+test "the slider comes back to the largest size that fits" {
+  tab = open_page()
+  drag(tab, [(800, 500), (950, 500)])
+  drag(tab, [(200, 500), (50, 500)])
+  largest = tab.value("Size")
+  tab.type("Size", "900")
+  expect tab.value("Size") == largest and extent(tab) == [50, 200, 950, 800]
+}
