@@ -1,9 +1,11 @@
 import icons { Icon }
 import site
+import widgets/shortcuts { Command, Listener }
 import ./ui/board { Board }
 import ./ui/caption { Caption }
 import ./ui/mystery_card { MysteryCard, Shelf }
 import ./ui/player
+import ./ui/session
 import ./ui/speaker { Speaker, WebAudioSpeaker }
 import ./ui/tones { Tones }
 import ./ui/toolbox { SizeSlider, Toolbox }
@@ -13,8 +15,27 @@ const config = site.Config { wasm: ["site/src/algebra/subspace"] }
 
 with Speaker = WebAudioSpeaker {}
 
+type Shortcut = undo | redo | let_go
+
+live commands = [
+  Command { id: Shortcut.undo, label: "Undo", keys: "mod+z" },
+  Command { id: Shortcut.redo, label: "Redo", keys: "mod+shift+z" },
+  Command { id: Shortcut.let_go, label: "Let go", keys: "escape" },
+]
+
+var listener = Listener()
+
+fn press_key(event: KeyEvent) {
+  shortcut = @listener.press(event, @commands) else return
+  match shortcut {
+    :undo => session.undo()
+    :redo => session.redo()
+    :let_go => session.cancel()
+  }
+}
+
 view Page() {
-  <div class="dark studio">
+  <div class="dark studio" on.keydown={press_key(event)}>
     <header>
       <hgroup>
         <h1>"Draw a Drum's Voice"</h1>

@@ -22,6 +22,17 @@ svg {
 
 #board * { pointer-events: none }
 
+#board-keys {
+  position: absolute;
+  inset: 0.6rem 1rem auto;
+  color: var(--skin);
+  text-align: center;
+  pointer-events: none;
+}
+
+#board:not(:focus-visible) { outline: none }
+#board:not(:focus-visible) + #board-keys { display: none }
+
 .follower { fill: white; stroke: #3b1d10; stroke-width: 2 }
 .hand { fill: white; stroke: #3b1d10; stroke-width: 5 }
 

@@ -49,3 +49,30 @@ test "a second finger is ignored, and an interrupted touch is taken back" {
   tab.cancel_touch()
   expect extent(tab) == [200, 200, 800, 800]
 }
+
+test "Escape takes back a drag, and the rest of that drag does nothing" {
+  tab = open_page()
+  hold(tab, [(800, 500), (900, 500)])
+  tab.press("escape")
+  hands.move_to(tab, 930, 500)
+  tab.pointer_up()
+  expect extent(tab) == [200, 200, 800, 800] and tab.is_disabled("Undo")
+}
+
+test "the keys can pull the rim, walk along it, push it, undo and redo" {
+  tab = open_page()
+  tab.focus("The rim")
+  tab.press("up")
+  tab.press("up")
+  expect extent(tab) == [200, 200, 820, 800]
+  tab.press("down")
+  expect extent(tab) == [200, 200, 810, 800]
+  tab.press("ctrl+z")
+  expect extent(tab) == [200, 200, 820, 800]
+  tab.press("ctrl+shift+z")
+  expect extent(tab) == [200, 200, 810, 800]
+
+  // Four points are 12 degrees, whose sine is 0.208.
+  tab.press("right")
+  expect tab.attribute(css(".hand"), "cy") == "562.25"
+}
