@@ -7,5 +7,6 @@ pub fn Point.at_angle(radians: F64) -> Point { Point(radians.cos(), radians.sin(
 
 pub fn Point.length(self) -> F64 { (@x * @x + @y * @y).sqrt() }
 pub fn Point.distance_to(self, other: Point) -> F64 { (other - self).length() }
+pub fn Point.dot(self, other: Point) -> F64 { @x * other.x + @y * other.y }
 pub fn Point.cross(self, other: Point) -> F64 { @x * other.y - @y * other.x }
 pub fn Point.toward(self, other: Point, share: F64) -> Point { self + (other - self) * share }

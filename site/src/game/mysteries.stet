@@ -18,7 +18,7 @@ pub table Mystery | numeral: Str | title: Str   | tone_count: ToneCount | tolera
 }
 
 pub table clue(mystery: Mystery) -> Str {
-  :egg    => "It was round until someone gave it one good pull."
+  :egg    => "A little larger than the round drum, and longer than it's wide."
   :seed   => "Small and slender, with its tones close together."
   :gourd  => "Two chambers, whose two low tones are close neighbors."
   :shard  => "Three straight sides, and one of them is short."
