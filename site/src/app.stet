@@ -1,6 +1,7 @@
 import icons { Icon }
 import site
 import widgets/shortcuts { Command, Listener }
+import ./ui/advice { HintButton }
 import ./ui/board { Board }
 import ./ui/caption { Caption }
 import ./ui/mystery_card { MysteryCard, Shelf }
@@ -55,7 +56,7 @@ view Page() {
       <Toolbox/>
       <section class="bench" aria-label="Your drum">
         <Board/>
-        <SizeSlider/>
+        <div class="row"><SizeSlider/><HintButton/></div>
         <Caption/>
       </section>
       <div class="listening">

@@ -3,6 +3,7 @@ import ../drum/outline { board_size }
 import ../drum/point { Point }
 import ../drum/shaping { shares_of_tug }
 import ../game/bench { Refused }
+import ./advice { AdviceArrow }
 import ./input
 import ./pottery { Pot, svg_points }
 import ./session
@@ -31,6 +32,7 @@ pub view Board() {
     >
       if session.bench.refused is some(refused) { <RefusedOutline refused={refused}/> }
       if session.bench.gesture is :drawing(stroke) { <Stroke points={stroke}/> }
+      if advice.current is some(given) and not session.has_pen { <AdviceArrow advice={given}/> }
       if input.hand is some(place) and not session.has_pen { <Hand place={place}/> }
     </svg>
     <p id="board-keys">

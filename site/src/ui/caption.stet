@@ -1,5 +1,6 @@
 // The line under the board, which says what to do or why an outline was refused.
 import ../drum/drum { Refusal }
+import ./advice { AdviceWords }
 import ./session
 
 table explain(reason: Refusal) -> Str {
@@ -15,6 +16,8 @@ pub view Caption() {
       {explain(refused.reason)}
     } else if session.has_pen {
       "Draw one loop, anywhere on the board. It closes when you let go."
+    } else if advice.current is some(given) {
+      <AdviceWords advice={given}/>
     } else {
       "Drag the rim to reshape the drum, or tap the skin to strike it. Sand gathers where the skin keeps still."
     }

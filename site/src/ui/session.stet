@@ -1,4 +1,5 @@
 // The state of the game, and everything that a player can do to it.
+import ../drum/outline { Outline }
 import ../drum/point { Point }
 import ../drum/shaping { Touch }
 import ../game/bench { Bench }
@@ -12,6 +13,9 @@ pub var has_pen = false
 pub live drum = @bench.drum
 pub live target = @mystery.target()
 pub live readings = @target.readings(@drum)
+
+// Passing through a match in the middle of a drag doesn't count.
+pub live is_matched = @bench.is_idle() and @target.is_matched_by(@drum)
 
 pub fn choose(chosen: Mystery) {
   if chosen == @mystery { return }
@@ -49,4 +53,5 @@ pub fn finish_resizing() {
 
 pub fn undo() { @bench.undo() }
 pub fn redo() { @bench.redo() }
-pub fn start_over() { @bench.reshape(round_drum().outline) }
+pub fn reshape(outline: Outline) { @bench.reshape(outline) }
+pub fn start_over() { reshape(round_drum().outline) }

@@ -1,0 +1,34 @@
+import test_tabs { BrowserTab, css }
+import ./hands { drag, open_page }
+
+with test_tabs
+
+// Where the middle of an element is, in the board's coordinates.
+fn place_of(tab: BrowserTab, selector: Str) -> (Int, Int) {
+  (board, box) = (tab.bounding_box(css("#board")), tab.bounding_box(css(selector)))
+  x = (box.x + box.width / 2.0 - board.x) * 1000.0 / board.width
+  y = (box.y + box.height / 2.0 - board.y) * 1000.0 / board.width
+  (x.round().to_int_clamped(), y.round().to_int_clamped())
+}
+
+test "dragging along a hint's arrow gives the same tones as having it done for you" {
+  tab = open_page()
+  tab.click("Draw")
+  tab.click("Hint")
+  drag(tab, [place_of(tab, ".arrow .tail"), place_of(tab, ".arrow .tip")])
+  by_hand = tab.texts(css(".yours"))
+  expect by_hand[0] < "220 Hz" and tab.count(css(".arrow")) == 0
+
+  tab.click("Undo")
+  tab.click("Do it for me")
+  expect tab.texts(css(".yours")) == by_hand
+}
+
+test "a drum that's far too deep is told to shrink, and the hint stays with its mystery" {
+  tab = open_page()
+  tab.click("Mystery II")
+  tab.click("Hint")
+  expect tab.has_text(css(".caption"), "make the drum smaller")
+  tab.click("Mystery I")
+  expect not tab.has_text(css(".caption"), "make the drum smaller")
+}
