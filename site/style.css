@@ -2,7 +2,7 @@
 
 @palette { color: #e08a4f; gray: warm }
 
-:root {
+:root, .dark {
   --background: light-dark(white, #1b1411);
   --card: light-dark(white, #271d18);
   --radius: 10px;

@@ -10,6 +10,7 @@ import ./ui/session
 import ./ui/speaker { Speaker, WebAudioSpeaker }
 import ./ui/tones { Tones }
 import ./ui/toolbox { SizeSlider, Toolbox }
+import ./ui/unveiling { Unveiling }
 
 // The tones are worked out at every move of a drag, so that part runs as Wasm.
 const config = site.Config { wasm: ["site/src/algebra/subspace"] }
@@ -64,5 +65,6 @@ view Page() {
         <Tones/>
       </div>
     </main>
+    if session.is_unveiling { <Unveiling/> }
   </div>
 }

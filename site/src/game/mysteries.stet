@@ -52,7 +52,7 @@ pub fn other_twin() -> Drum {
   drum_of(corners(150.0, [(1, 1), (-1, 1), (-1, 3), (-3, 3), (-3, 1), (1, -3), (1, -1), (3, -1)]))
 }
 
-fn Mystery.outline(self) -> Outline {
+pub fn Mystery.outline(self) -> Outline {
   match self {
     :egg => oval(385.0, 305.0, taper: 0.12)
     :seed => oval(330.0, 165.0, taper: 0.25)

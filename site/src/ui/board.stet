@@ -12,7 +12,7 @@ import ./skins { MovingSkin }
 pub view Board() {
   <div class="board" class.drawing={session.has_pen}>
     <svg viewBox="0 0 {board_size} {board_size}" aria-hidden="true">
-      <Pot outline={session.drum.outline}/>
+      <Pot outline={session.drum.outline} is_glazed={session.is_matched}/>
     </svg>
     <MovingSkin/>
     <svg

@@ -16,6 +16,8 @@ pub view Caption() {
       {explain(refused.reason)}
     } else if session.has_pen {
       "Draw one loop, anywhere on the board. It closes when you let go."
+    } else if session.is_matched {
+      "Every tone agrees, so your drum has earned its glaze."
     } else if advice.current is some(given) {
       <AdviceWords advice={given}/>
     } else {

@@ -41,3 +41,9 @@ fn nearest_ten(text: Str) -> Int {
   number = text.to_float() else panic("a coordinate is a number")
   (number / 10.0).round().to_int_clamped() * 10
 }
+
+// By the formula for a rectangle, this one has 196, 292 and 327 Hz, and the Egg has much the same.
+pub fn match_the_egg(tab: BrowserTab) {
+  tab.click("Draw")
+  drag(tab, [(150, 200), (840, 200), (840, 770), (150, 770)])
+}

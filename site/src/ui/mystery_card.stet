@@ -2,28 +2,36 @@
 import icons { Icon }
 import ../game/mysteries { Mystery, clue }
 import ./player
+import ./pottery { Portrait }
 import ./session
 
 pub view Shelf() {
   <nav class="shelf" aria-label="Mystery drums">
-    for mystery in Mystery.all {
-      <button
-        class="plain"
-        aria-label="Mystery {mystery.numeral}"
-        aria-pressed={session.mystery == mystery}
-        on.click={session.choose(mystery)}
-      >
-        {mystery.numeral}
-      </button>
-    }
+    for mystery in Mystery.all { <ShelfButton mystery={mystery} is_solved={session.solved.has(mystery)}/> }
   </nav>
 }
 
+view ShelfButton(mystery: Mystery, is_solved: Bool) {
+  <button
+    class="plain"
+    aria-label="Mystery {mystery.numeral}{if is_solved { ", matched" } else { "" }}"
+    aria-pressed={session.mystery == mystery}
+    on.click={session.choose(mystery)}
+  >
+    if is_solved { <Portrait outline={mystery.outline()}/> } else { {mystery.numeral} }
+  </button>
+}
+
 pub view MysteryCard() {
+  live is_solved = session.solved.has(session.mystery)
+
   <section class="mystery" aria-label="The mystery drum">
-    <Veil/>
+    if @is_solved { <Portrait outline={session.hidden.outline}/> } else { <Veil/> }
     <div>
-      <h2>"Mystery {session.mystery.numeral}"</h2>
+      <h2>
+        "Mystery {session.mystery.numeral}"
+        if @is_solved { " was {session.mystery.title}" }
+      </h2>
       <p class="clue">{clue(session.mystery)}</p>
       <button class="hear" on.click={player.recite(:mystery)}>
         <Icon name={icons.ear}/>"Hear the mystery"

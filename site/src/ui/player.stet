@@ -39,6 +39,8 @@ pub fn recite(singer: Singer) {
   play([together(singer)] + List.filled_by(@tone_count, tone => alone(singer, tone)))
 }
 
+pub fn compare() { play([together(:yours), together(:mystery)]) }
+
 pub fn play_tone(singer: Singer, tone: Int) {
   if singer == :yours { @chosen_tone = tone }
   play([alone(singer, tone)])

@@ -15,3 +15,5 @@ polygon {
 .lacing { stroke: #f3e3c2; stroke-width: 40; stroke-dasharray: 4 34; opacity: 0.8 }
 .hoop { stroke: color-mix(in oklab, var(--body) 52%, black); stroke-width: 14 }
 .skin { fill: var(--skin) }
+
+.portrait { display: block; width: 100%; height: auto; overflow: visible }

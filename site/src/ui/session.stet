@@ -9,7 +9,10 @@ pub var mystery = Mystery.egg
 pub var bench = Bench(round_drum())
 pub var touch = Touch.palm
 pub var has_pen = false
+pub var solved: List<Mystery> = []
+pub var is_unveiling = false
 
+pub live hidden = @mystery.drum()
 pub live drum = @bench.drum
 pub live target = @mystery.target()
 pub live readings = @target.readings(@drum)
@@ -17,7 +20,19 @@ pub live readings = @target.readings(@drum)
 // Passing through a match in the middle of a drag doesn't count.
 pub live is_matched = @bench.is_idle() and @target.is_matched_by(@drum)
 
+task notice_first_match {
+  run while @is_matched
+
+  if not @solved.has(@mystery) {
+    @solved.push(@mystery)
+    @is_unveiling = true
+  }
+}
+
+pub fn close_unveiling() { @is_unveiling = false }
+
 pub fn choose(chosen: Mystery) {
+  close_unveiling()
   if chosen == @mystery { return }
   @mystery = chosen
   @bench = Bench(round_drum())

@@ -1,0 +1,38 @@
+// The dialog in which a mystery drum is first shown, beside the drum that matched it.
+import icons { Icon }
+import widgets/dialog { Dialog }
+import ../drum/drum { Drum }
+import ../drum/pitch
+import ../game/mysteries { lesson, other_twin }
+import ./player
+import ./pottery { Portrait }
+import ./session
+
+pub view Unveiling() {
+  <Dialog class="unveiling" aria-label="A match" on.close={session.close_unveiling()}>
+    <p class="banner">"The two drums agree"</p>
+    <h2>"It was {session.mystery.title}"</h2>
+    <div class="drums">
+      <Exhibit drum={session.drum} label="Your drum"/>
+      <Exhibit drum={session.hidden} label="The mystery"/>
+      if session.mystery == :twins { <Exhibit drum={other_twin()} label="Its twin"/> }
+    </div>
+    <p class="lesson">{lesson(session.mystery)}</p>
+    <div class="choices">
+      <button on.click={player.compare()}><Icon name={icons.ear}/>"Hear both"</button>
+      <button on.click={session.close_unveiling()}>"Keep shaping"</button>
+      if session.mystery.next() is some(next) {
+        <button class="primary" autofocus on.click={session.choose(next)}>"Next mystery"</button>
+      }
+    </div>
+  </Dialog>
+}
+
+view Exhibit(drum: Drum, label: Str) {
+  tones = drum.modes[..session.readings.size].map(mode => pitch.hertz(mode.pitch).to_fixed(0))
+
+  <figure>
+    <Portrait outline={drum.outline}/>
+    <figcaption><strong>{label}</strong><small>"{tones.join(" · ")} Hz"</small></figcaption>
+  </figure>
+}

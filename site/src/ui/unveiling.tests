@@ -1,0 +1,40 @@
+import test_tabs { css, role }
+import ./hands { drag, extent, hold, match_the_egg, open_page }
+
+with test_tabs
+
+test "a different shape with the same tones wins, and only then is the mystery shown" {
+  tab = open_page()
+  expect tab.count(css(".portrait")) == 0
+  match_the_egg(tab)
+  expect tab.is_visible("It was the Egg")
+  expect extent(tab, within: "figure:first-child") == extent(tab)
+  expect extent(tab, within: "figure:last-child") == [120, 190, 890, 810]
+  expect tab.texts(css("figure:last-child small")) == ["196 · 293 · 327 Hz"]
+
+  tab.click("Next mystery")
+  expect tab.count(role(:dialog)) == 0 and tab.texts(css(".mystery h2")) == ["Mystery II"]
+  expect extent(tab) == [200, 200, 800, 800]
+  expect tab.is_visible("Mystery I, matched") and tab.count(css(".portrait")) == 1
+}
+
+test "a match isn't won until the rim is let go" {
+  tab = open_page()
+  tab.click("Draw")
+  drag(tab, [(150, 200), (790, 200), (790, 770), (150, 770)])
+  hold(tab, [(790, 485), (850, 485)])
+  expect tab.texts(css(".tally")) == ["3 of 3 in tune"] and tab.count(role(:dialog)) == 0
+  tab.pointer_up()
+  expect tab.count(role(:dialog)) == 1
+}
+
+test "the glaze comes and goes with the match, but a mystery is unveiled only once" {
+  tab = open_page()
+  match_the_egg(tab)
+  tab.press("escape")
+  expect tab.texts(css(".mystery h2")) == ["Mystery I was the Egg"]
+  tab.click("Undo")
+  expect tab.count(css(".board .glazed")) == 0
+  tab.click("Redo")
+  expect tab.count(css(".board .glazed")) == 1 and tab.count(role(:dialog)) == 0
+}
