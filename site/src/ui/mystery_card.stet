@@ -3,11 +3,12 @@ import icons { Icon }
 import ../game/mysteries { Mystery, clue }
 import ./player
 import ./pottery { Portrait }
+import ./progress
 import ./session
 
 pub view Shelf() {
   <nav class="shelf" aria-label="Mystery drums">
-    for mystery in Mystery.all { <ShelfButton mystery={mystery} is_solved={session.solved.has(mystery)}/> }
+    for mystery in Mystery.all { <ShelfButton mystery={mystery} is_solved={progress.is_solved(mystery.name)}/> }
   </nav>
 }
 
@@ -23,14 +24,12 @@ view ShelfButton(mystery: Mystery, is_solved: Bool) {
 }
 
 pub view MysteryCard() {
-  live is_solved = session.solved.has(session.mystery)
-
   <section class="mystery" aria-label="The mystery drum">
-    if @is_solved { <Portrait outline={session.hidden.outline}/> } else { <Veil/> }
+    if session.is_solved { <Portrait outline={session.hidden.outline}/> } else { <Veil/> }
     <div>
       <h2>
         "Mystery {session.mystery.numeral}"
-        if @is_solved { " was {session.mystery.title}" }
+        if session.is_solved { " was {session.mystery.title}" }
       </h2>
       <p class="clue">{clue(session.mystery)}</p>
       <button class="hear" on.click={player.recite(:mystery)}>

@@ -4,14 +4,15 @@ import ../drum/point { Point }
 import ../drum/shaping { Touch }
 import ../game/bench { Bench }
 import ../game/mysteries { Mystery, round_drum }
+import ./progress
 
-pub var mystery = Mystery.egg
-pub var bench = Bench(round_drum())
+pub var mystery = progress.latest_mystery()
+pub var bench = Bench(progress.drum_for(@mystery.name))
 pub var touch = Touch.palm
 pub var has_pen = false
-pub var solved: List<Mystery> = []
 pub var is_unveiling = false
 
+pub live is_solved = progress.is_solved(@mystery.name)
 pub live hidden = @mystery.drum()
 pub live drum = @bench.drum
 pub live target = @mystery.target()
@@ -20,11 +21,17 @@ pub live readings = @target.readings(@drum)
 // Passing through a match in the middle of a drag doesn't count.
 pub live is_matched = @bench.is_idle() and @target.is_matched_by(@drum)
 
+task save_drum {
+  restart on @mystery, @bench.settled.outline
+
+  progress.keep_drum(@mystery.name, @bench.settled)
+}
+
 task notice_first_match {
   run while @is_matched
 
-  if not @solved.has(@mystery) {
-    @solved.push(@mystery)
+  if not @is_solved {
+    progress.mark_solved(@mystery.name)
     @is_unveiling = true
   }
 }
@@ -35,7 +42,7 @@ pub fn choose(chosen: Mystery) {
   close_unveiling()
   if chosen == @mystery { return }
   @mystery = chosen
-  @bench = Bench(round_drum())
+  @bench = Bench(progress.drum_for(chosen.name))
 }
 
 pub fn use_touch(chosen: Touch) {

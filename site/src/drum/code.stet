@@ -1,0 +1,27 @@
+// Writes a drum's outline as text, to be saved or put in a link.
+import codec
+import ./drum { Drum }
+import ./outline { Outline, steps_per_unit }
+import ./point { Point }
+
+pub fn encode(outline: Outline) -> Text {
+  var bytes = List<u8>()
+  for point in outline.points {
+    for coordinate in [point.x, point.y] {
+      bytes.put_be16(u16((coordinate * steps_per_unit).to_int() else panic("it's on the board")))
+    }
+  }
+
+  codec.base64_url(bytes)
+}
+
+// A code holds no tones, so the outline is checked and worked out afresh, like any other.
+pub fn decode(code: Str) -> Drum? {
+  bytes = try codec.from_base64(code)
+  var points = List<Point>()
+  for at in 0..bytes.size by 4 {
+    points.push(Point(F64(try bytes.be16(at)), F64(try bytes.be16(at + 2))) / steps_per_unit)
+  }
+
+  Drum.of(Outline.through(points)) catch _ { none }
+}

@@ -1,0 +1,43 @@
+import test_tabs { css, role }
+import ./hands { drag, extent, hold, match_the_egg, open_page }
+
+with test_tabs
+
+test "each mystery keeps its own drum, even after a reload" {
+  tab = open_page()
+  match_the_egg(tab)
+  tab.click("Next mystery")
+  drag(tab, [(800, 500), (900, 500)])
+  tones = tab.texts(css(".verdict"))
+
+  tab.reload()
+  expect tab.texts(css(".mystery h2")) == ["Mystery II"]
+  expect extent(tab) == [200, 200, 900, 800] and tab.texts(css(".verdict")) == tones
+  tab.click("Mystery I, matched")
+  expect extent(tab) == [150, 200, 840, 770] and tab.count(role(:dialog)) == 0
+}
+
+test "a damaged save gives the round drum" {
+  tab = open_page()
+  tab.store(:local, "progress", `{"solved":[],"drums":{"egg":"AAAA"},"latest":"kettle"}`)
+  tab.reload()
+  expect tab.texts(css(".mystery h2")) == ["Mystery I"] and extent(tab) == [200, 200, 800, 800]
+}
+
+test "two tabs that are played at once keep each other's work" {
+  (first, second) = (open_page(), open_page())
+  second.click("Mystery II")
+  hold(second, [(800, 500), (900, 500)])
+  match_the_egg(first)
+  second.pointer_up()
+  first.reload()
+  expect extent(first) == [200, 200, 900, 800] and first.is_visible("Mystery I, matched")
+}
+
+test "a mystery can still be won if nothing can be saved" {
+  tab = open_page()
+  tab.set_storage_full(true)
+  match_the_egg(tab)
+  tab.click("Keep shaping")
+  expect tab.texts(css(".mystery h2")) == ["Mystery I was the Egg"]
+}
