@@ -1,9 +1,11 @@
 import icons { Icon }
 import site
 import widgets/shortcuts { Command, Listener }
+import widgets/toasts { ToastList }
 import ./ui/advice { HintButton }
 import ./ui/board { Board }
 import ./ui/caption { Caption }
+import ./ui/giving { GiveButton }
 import ./ui/mystery_card { MysteryCard, Shelf }
 import ./ui/player
 import ./ui/session
@@ -44,6 +46,7 @@ view Page() {
         <p>"Reshape the clay until it sings like a drum that you can only hear."</p>
       </hgroup>
       <Shelf/>
+      <GiveButton/>
       <button
         class="ghost icon"
         aria-label="Mute"
@@ -66,5 +69,6 @@ view Page() {
       </div>
     </main>
     if session.is_unveiling { <Unveiling/> }
+    <ToastList/>
   </div>
 }

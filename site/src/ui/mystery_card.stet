@@ -1,6 +1,7 @@
 // The shelf of mystery drums, and the card for the one that's being matched.
 import icons { Icon }
-import ../game/mysteries { Mystery, clue }
+import ../game/mysteries { Mystery }
+import ../game/puzzle { Puzzle }
 import ./player
 import ./pottery { Portrait }
 import ./progress
@@ -8,7 +9,19 @@ import ./session
 
 pub view Shelf() {
   <nav class="shelf" aria-label="Mystery drums">
-    for mystery in Mystery.all { <ShelfButton mystery={mystery} is_solved={progress.is_solved(mystery.name)}/> }
+    for mystery in Mystery.all {
+      <ShelfButton mystery={mystery} is_solved={progress.is_solved(mystery.name)}/>
+    }
+    if session.gift is some(gift) {
+      <button
+        class="plain"
+        aria-label={gift.heading}
+        aria-pressed={session.puzzle.name == gift.name}
+        on.click={session.choose(gift)}
+      >
+        <Icon name={icons.gift}/>
+      </button>
+    }
   </nav>
 }
 
@@ -16,8 +29,8 @@ view ShelfButton(mystery: Mystery, is_solved: Bool) {
   <button
     class="plain"
     aria-label="Mystery {mystery.numeral}{if is_solved { ", matched" } else { "" }}"
-    aria-pressed={session.mystery == mystery}
-    on.click={session.choose(mystery)}
+    aria-pressed={session.puzzle.mystery == mystery}
+    on.click={session.choose(Puzzle.from_shelf(mystery))}
   >
     if is_solved { <Portrait outline={mystery.outline()}/> } else { {mystery.numeral} }
   </button>
@@ -25,13 +38,13 @@ view ShelfButton(mystery: Mystery, is_solved: Bool) {
 
 pub view MysteryCard() {
   <section class="mystery" aria-label="The mystery drum">
-    if session.is_solved { <Portrait outline={session.hidden.outline}/> } else { <Veil/> }
+    if session.is_solved { <Portrait outline={session.puzzle.hidden.outline}/> } else { <Veil/> }
     <div>
       <h2>
-        "Mystery {session.mystery.numeral}"
-        if session.is_solved { " was {session.mystery.title}" }
+        {session.puzzle.heading}
+        if session.is_solved { " was {session.puzzle.title}" }
       </h2>
-      <p class="clue">{clue(session.mystery)}</p>
+      <p class="clue">{session.puzzle.clue}</p>
       <button class="hear" on.click={player.recite(:mystery)}>
         <Icon name={icons.ear}/>"Hear the mystery"
       </button>

@@ -1,6 +1,5 @@
 // Decides what's heard, and when.
 import ../drum/point { Point }
-import ../game/mysteries { Mystery }
 import ../game/voice { Singer }
 import ./session
 import ./speaker { Speaker }
@@ -76,7 +75,7 @@ action play(sounds: List<Sound>) {
 }
 
 live is_being_shaped = session.bench.gesture is :tugging(_, _, _) | :sizing
-var followed: Mystery? = none
+var followed_puzzle = ""
 
 // A change to the drum cuts off whatever was sounding, so an old outline is never heard. The drum
 // hums while it's being shaped, and rings once when it has its new shape.
@@ -85,8 +84,8 @@ task follow_drum {
 
   play.stop()
   @sounding = none
-  if @followed != session.mystery {
-    @followed = session.mystery
+  if @followed_puzzle != session.puzzle.name {
+    @followed_puzzle = session.puzzle.name
     Speaker.hush()
   } else if not @is_being_shaped {
     play([together(:yours)])

@@ -1,47 +1,63 @@
 // The state of the game, and everything that a player can do to it.
+import router
+import widgets/toasts
+import ../drum/code
 import ../drum/outline { Outline }
 import ../drum/point { Point }
 import ../drum/shaping { Touch }
 import ../game/bench { Bench }
-import ../game/mysteries { Mystery, round_drum }
+import ../game/mysteries { round_drum }
+import ../game/puzzle { Puzzle }
 import ./progress
 
-pub var mystery = progress.latest_mystery()
-pub var bench = Bench(progress.drum_for(@mystery.name))
+// The puzzle that came in the page's address, if one did.
+pub var gift: Puzzle? = code.decode(router.query("drum") else "").map(Puzzle.from_friend)
+
+pub var puzzle = @gift else Puzzle.from_shelf(progress.latest_mystery())
+pub var bench = Bench(progress.drum_for(@puzzle.name))
 pub var touch = Touch.palm
 pub var has_pen = false
 pub var is_unveiling = false
 
-pub live is_solved = progress.is_solved(@mystery.name)
-pub live hidden = @mystery.drum()
+pub live is_solved = progress.is_solved(@puzzle.name)
 pub live drum = @bench.drum
-pub live target = @mystery.target()
+pub live target = @puzzle.target
 pub live readings = @target.readings(@drum)
 
 // Passing through a match in the middle of a drag doesn't count.
 pub live is_matched = @bench.is_idle() and @target.is_matched_by(@drum)
 
-task save_drum {
-  restart on @mystery, @bench.settled.outline
+task report_damaged_link {
+  if router.query("drum") is not none and @gift is none {
+    toasts.show(
+      "The drum in that link couldn't be read. Ask for it again.",
+      kind: :warning,
+      duration: 0s,
+    )
+  }
+}
 
-  progress.keep_drum(@mystery.name, @bench.settled)
+task save_drum {
+  restart on @puzzle, @bench.settled.outline
+
+  progress.keep_drum(@puzzle.name, @bench.settled)
 }
 
 task notice_first_match {
   run while @is_matched
 
   if not @is_solved {
-    progress.mark_solved(@mystery.name)
+    progress.mark_solved(@puzzle.name)
     @is_unveiling = true
   }
 }
 
 pub fn close_unveiling() { @is_unveiling = false }
 
-pub fn choose(chosen: Mystery) {
+pub fn choose(chosen: Puzzle) {
   close_unveiling()
-  if chosen == @mystery { return }
-  @mystery = chosen
+  if chosen.name == @puzzle.name { return }
+  @puzzle = chosen
   @bench = Bench(progress.drum_for(chosen.name))
 }
 

@@ -25,7 +25,9 @@ fn on_board(tab: BrowserTab, x: F64, y: F64) -> Shade {
   shade_of(tab.color_at(css(".moving-skin"), x * scale, y * scale))
 }
 
+// This shape would match the first mystery, so it's made for the second.
 fn stretch(tab: BrowserTab) {
+  tab.click("Mystery II")
   drag(tab, [(800, 500), (900, 500)])
   drag(tab, [(200, 500), (100, 500)])
 }

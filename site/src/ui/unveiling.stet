@@ -3,7 +3,8 @@ import icons { Icon }
 import widgets/dialog { Dialog }
 import ../drum/drum { Drum }
 import ../drum/pitch
-import ../game/mysteries { lesson, other_twin }
+import ../game/mysteries { other_twin }
+import ../game/puzzle { Puzzle }
 import ./player
 import ./pottery { Portrait }
 import ./session
@@ -11,18 +12,20 @@ import ./session
 pub view Unveiling() {
   <Dialog class="unveiling" aria-label="A match" on.close={session.close_unveiling()}>
     <p class="banner">"The two drums agree"</p>
-    <h2>"It was {session.mystery.title}"</h2>
+    <h2>"It was {session.puzzle.title}"</h2>
     <div class="drums">
       <Exhibit drum={session.drum} label="Your drum"/>
-      <Exhibit drum={session.hidden} label="The mystery"/>
-      if session.mystery == :twins { <Exhibit drum={other_twin()} label="Its twin"/> }
+      <Exhibit drum={session.puzzle.hidden} label="The mystery"/>
+      if session.puzzle.mystery == :twins { <Exhibit drum={other_twin()} label="Its twin"/> }
     </div>
-    <p class="lesson">{lesson(session.mystery)}</p>
+    <p class="lesson">{session.puzzle.lesson}</p>
     <div class="choices">
       <button on.click={player.compare()}><Icon name={icons.ear}/>"Hear both"</button>
       <button on.click={session.close_unveiling()}>"Keep shaping"</button>
-      if session.mystery.next() is some(next) {
-        <button class="primary" autofocus on.click={session.choose(next)}>"Next mystery"</button>
+      if session.puzzle.mystery?.next() is some(next) {
+        <button class="primary" autofocus on.click={session.choose(Puzzle.from_shelf(next))}>
+          "Next mystery"
+        </button>
       }
     </div>
   </Dialog>

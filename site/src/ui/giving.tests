@@ -1,0 +1,38 @@
+import test_tabs { css }
+import ./hands { drag, extent, open_page }
+
+with test_tabs
+
+test "a friend who opens the link gets the drum's tones, and sees it once they've matched them" {
+  giver = open_page()
+  giver.click("Mystery V")
+  drag(giver, [(800, 500), (600, 500)])
+  tones = giver.texts(css(".yours"))
+  giver.click("Challenge a friend")
+  giver.click("Copy the link")
+  expect giver.copied() == giver.value("Link") and giver.is_visible("Copied.")
+  (_, some(query)) = giver.value("Link").cut('?') else panic("the link has a query")
+
+  friend = open_page("/?{query}", browser: "friend")
+  expect friend.texts(css(".wanted")) == tones
+  expect extent(friend) == [200, 200, 800, 800] and friend.count(css(".portrait")) == 0
+
+  // The friend looks at the shelf, comes back, and makes the same dent on another side.
+  friend.click("Mystery I")
+  friend.click("The gift")
+  drag(friend, [(500, 200), (500, 400)])
+  expect friend.is_visible("It was a friend's drum")
+  expect extent(friend, within: "figure:last-child") == extent(giver)
+}
+
+test "the round drum isn't offered as a challenge" {
+  tab = open_page()
+  tab.click("Challenge a friend")
+  expect tab.has_text(css("dialog"), "Reshape it first") and tab.count(css("dialog input")) == 0
+}
+
+test "a damaged link says so, and the shelf can be played instead" {
+  tab = open_page("/?drum=AAAA")
+  expect tab.has_text(css(".toast"), "couldn't be read")
+  expect tab.texts(css(".mystery h2")) == ["Mystery I"]
+}
