@@ -7,6 +7,9 @@ const shortest_edge = 6.0
 const usual_edge = 15.0
 const longest_edge = 24.0
 
+// A stroke that passes this close to its first point has come back to it.
+const near_start = 90.0
+
 // `reach` is how much of the rim follows a tug, on each side of the point that's held.
 pub table Touch | label: Str | reach: F64 {
   finger        | "Finger"   | 140.0
@@ -37,13 +40,16 @@ fn evened(outline: Outline) -> Outline {
   for i, from in outline.points {
     is_crowded = points.last() is some(last) and last.distance_to(from) < shortest_edge
     if not is_crowded { points.push(from) }
-
-    to = outline.at(i + 1)
-    pieces = (from.distance_to(to) / longest_edge).ceil().to_int_clamped()
-    for piece in 1..pieces { points.push(from.toward(to, F64(piece) / F64(pieces))) }
+    points.extend(points_between(from, outline.at(i + 1), longest_edge))
   }
 
   Outline.through(points)
+}
+
+// The fewest evenly spaced points that leave no gap wider than `gap`.
+fn points_between(from: Point, to: Point, gap: F64) -> List<Point> {
+  pieces = (from.distance_to(to) / gap).ceil().to_int_clamped(low: 1)
+  List.filled_by(pieces - 1, i => from.toward(to, F64(i + 1) / F64(pieces)))
 }
 
 // Keeps the shape, and gives it that span, or else the largest that fits on the board.
@@ -63,16 +69,27 @@ fn fitted(middle: F64, width: F64) -> F64 {
 
 // Closes a line that was drawn by hand, and smooths out the hand's wobbles.
 pub fn from_stroke(stroke: [Point]) -> Outline {
-  smoothed(Outline.through(without_overshoot(stroke)), passes: 4)
+  var line = List<Point>()
+  for point in stroke {
+    if line.last() is some(last) { line.extend(points_between(last, point, shortest_edge)) }
+    line.push(point)
+  }
+
+  smoothed(Outline.through(without_overshoot(line)), passes: 4)
 }
 
-// A hand often runs on past where it started, which would cross the line. So this cuts the stroke
-// where its last fifth comes closest to its first.
+// A hand often runs on past where it started, which would cross the line. So if the last fifth of a
+// stroke comes back to its start, this cuts it where that fifth is closest to the first.
 fn without_overshoot(stroke: [Point]) -> [Point] {
-  tail = stroke.size / 5
+  fifth = stroke.size / 5
+  last_fifth = stroke.size - fifth
+  if not stroke[last_fifth..].any(point => point.distance_to(stroke[0]) < near_start) {
+    return stroke
+  }
+
   var start = 0, end = stroke.size - 1
-  for i in 0..tail {
-    for j in stroke.size - tail..stroke.size {
+  for i in 0..fifth {
+    for j in last_fifth..stroke.size {
       if stroke[i].distance_to(stroke[j]) < stroke[start].distance_to(stroke[end]) {
         (start, end) = (i, j)
       }
@@ -80,7 +97,7 @@ fn without_overshoot(stroke: [Point]) -> [Point] {
   }
 
   // Those two points may themselves be just past the crossing.
-  if tail > 0 { stroke[start + 1..end] } else { stroke }
+  stroke[start + 1..end]
 }
 
 // Spaces the points evenly, and rounds off the corners a little more with each pass.

@@ -1,7 +1,7 @@
 import math { tau }
 import ./drum { Drum }
 import ./outline { board_center }
-import ./shapes { rectangle }
+import ./shapes { polygon, rectangle }
 
 test "a tug moves the held point all the way, its neighbors less, and the far side not at all" {
   circle = Outline.circle(300.0)
@@ -36,6 +36,11 @@ test "a circle drawn by hand is closed, whether it stops short or runs on" {
   })
 
   expect Drum.of(from_stroke(stroke)).outline.span().is_near(600.0, 6.0)
+}
+
+test "a quick stroke of few points keeps its first and last corners" {
+  corners = polygon([(100, 100), (500, 200), (900, 200), (900, 700), (500, 700), (100, 900)])
+  expect from_stroke(corners.points).span().is_near(corners.span(), 3.0)
 }
 
 test "a figure of eight keeps its crossing" {
