@@ -10,12 +10,12 @@ header {
   display: flex;
   flex-wrap: wrap;
   align-items: center;
-  gap: 0.75rem 1rem;
+  gap: 0.75rem 0.5rem;
   margin-bottom: 1rem;
 }
 
-hgroup { margin-inline-end: auto }
-h1 { font-size: 1.9rem; line-height: 1.1 }
+hgroup { flex: 1 }
+h1 { font-size: min(1.9rem, 6.2vw); line-height: 1.1 }
 
 main {
   display: grid;
@@ -25,9 +25,14 @@ main {
 }
 
 .bench { grid-area: bench; display: grid; gap: 0.5rem }
+.bench > .row { align-items: center }
 .listening { grid-area: listening; display: grid; gap: 0.75rem }
 
 @media (width < 58rem) {
   .studio { max-width: 38rem; padding-inline: 0.75rem }
-  main { grid-template: "tools" "bench" "listening" / minmax(0, 1fr); gap: 0.75rem }
+  main { grid-template: "mystery" "tools" "bench" "tones" / minmax(0, 1fr); gap: 0.6rem }
+  header > :global(.shelf) { order: 1; flex-basis: 100% }
+  .listening { display: contents }
+  .listening > :global(.mystery) { grid-area: mystery }
+  .listening > :global(.tones) { grid-area: tones }
 }

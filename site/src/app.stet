@@ -13,6 +13,7 @@ import ./ui/speaker { Speaker, WebAudioSpeaker }
 import ./ui/tones { Tones }
 import ./ui/toolbox { SizeSlider, Toolbox }
 import ./ui/unveiling { Unveiling }
+import ./ui/gauge { GaugeStrip }
 
 // The tones are worked out at every move of a drag, so that part runs as Wasm.
 const config = site.Config { wasm: ["site/src/algebra/subspace"] }
@@ -59,6 +60,7 @@ view Page() {
     <main>
       <Toolbox/>
       <section class="bench" aria-label="Your drum">
+        <GaugeStrip/>
         <Board/>
         <div class="row"><SizeSlider/><HintButton/></div>
         <Caption/>

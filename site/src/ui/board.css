@@ -33,7 +33,7 @@ svg {
 #board:not(:focus-visible) { outline: none }
 #board:not(:focus-visible) + #board-keys { display: none }
 
-.follower { fill: white; stroke: #3b1d10; stroke-width: 2 }
+.follower { fill: white; stroke: #3b1d10; stroke-width: 1 }
 .hand { fill: white; stroke: #3b1d10; stroke-width: 5 }
 
 .drawing { cursor: crosshair }

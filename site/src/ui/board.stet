@@ -48,7 +48,7 @@ view Hand(place: Point) {
 
   for i, share in shares_of_tug(outline, held, session.touch) key i {
     if share > 0.02 {
-      <circle class="follower" cx={outline.at(i).x} cy={outline.at(i).y} r={2.5 + 7.0 * share}/>
+      <circle class="follower" cx={outline.at(i).x} cy={outline.at(i).y} r={1.5 + 4.0 * share}/>
     }
   }
   <circle class="hand" cx={outline.at(held).x} cy={outline.at(held).y} r="19"/>

@@ -5,6 +5,7 @@
   min-height: 2lh;
   color: var(--muted-foreground);
   text-align: center;
+  text-wrap: balance;
 }
 
 .refusal { color: var(--fault) }

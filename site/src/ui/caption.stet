@@ -17,7 +17,10 @@ pub view Caption() {
     } else if session.has_pen {
       "Draw one loop, anywhere on the board. It closes when you let go."
     } else if session.is_matched {
-      "Every tone agrees, so your drum has earned its glaze."
+      <span>
+        "Every tone agrees, so your drum has earned its glaze. "
+        <button class="link" on.click={session.unveil()}>"See the two together"</button>
+      </span>
     } else if advice.current is some(given) {
       <AdviceWords advice={given}/>
     } else {

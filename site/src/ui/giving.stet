@@ -10,8 +10,8 @@ import ./session
 pub view GiveButton() {
   var is_open = false
 
-  <button class="ghost" on.click={@is_open = true}>
-    <Icon name={icons.gift}/>"Challenge a friend"
+  <button class="ghost" aria-label="Challenge a friend" on.click={@is_open = true}>
+    <Icon name={icons.gift}/><span class="words">"Challenge a friend"</span>
   </button>
   if @is_open { <GiftDialog on.close={@is_open = false}/> }
 }

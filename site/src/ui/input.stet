@@ -14,8 +14,8 @@ const grip_distance = 55.0
 // The pointer that's making the gesture. Any other, such as a resting finger, is ignored.
 var gripping_pointer: Int? = none
 
-// Where the rim is being held, or would be by a press.
-pub var hand: Point? = none
+// Where the rim is being held, or would be by a press. It starts on the rim, to invite one.
+pub var hand: Point? = session.drum.outline.at(0)
 
 fn place_of(event: PointerEvent) -> Point { Point(event.x, event.y) * (board_size / event.width) }
 

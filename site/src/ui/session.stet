@@ -48,10 +48,11 @@ task notice_first_match {
 
   if not @is_solved {
     progress.mark_solved(@puzzle.name)
-    @is_unveiling = true
+    unveil()
   }
 }
 
+pub fn unveil() { @is_unveiling = true }
 pub fn close_unveiling() { @is_unveiling = false }
 
 pub fn choose(chosen: Puzzle) {

@@ -1,6 +1,6 @@
 .tones { display: grid; gap: 0.4rem }
 
-header { display: flex; align-items: center; gap: 0.75rem }
+header { display: flex; align-items: baseline; gap: 0.75rem }
 h2 { font-size: 1.3rem }
 .tally { margin-inline-end: auto; color: var(--muted-foreground) }
 .goal { color: var(--muted-foreground); font-size: 0.8rem }
@@ -31,8 +31,10 @@ li.in-tune { --tone: var(--glaze) }
 
 .mode {
   grid-area: mode;
-  position: relative;
-  width: 5.5rem;
+  display: grid;
+  grid-template-columns: auto var(--picture-width, 5.2rem);
+  align-items: center;
+  gap: 0.35rem;
   margin-block: 0.2rem;
   padding: 0.35rem;
   border-radius: 0.6rem;
@@ -40,9 +42,9 @@ li.in-tune { --tone: var(--glaze) }
 }
 
 /* A longer list has smaller pictures, so that it stays beside the board. */
-ol:has(li:nth-child(5)) .mode { width: 3.6rem }
+ol:has(li:nth-child(4)) { --picture-width: 4.4rem }
+ol:has(li:nth-child(5)) { --picture-width: clamp(2rem, (100dvh - 32rem) / 6, 4.4rem) }
 
-.mode small { position: absolute; top: 0; left: 0.2rem; font-size: 0.7rem }
 .mode:hover { background: var(--edge) }
 .mode[aria-pressed="true"] { box-shadow: inset 0 0 0 1px #ecd9b480 }
 .mode.sounding { background: color-mix(in srgb, var(--tone) 45%, transparent) }
@@ -50,28 +52,3 @@ ol:has(li:nth-child(5)) .mode { width: 3.6rem }
 .wanted { grid-area: wanted; border-color: #b9aef033; background: #2c2545; color: var(--veil) }
 .wanted:hover { border-color: var(--veil) }
 .wanted.sounding { background: var(--veil); color: #1d1638 }
-
-.gauge {
-  grid-area: gauge;
-  position: relative;
-  height: 1.2rem;
-  background: linear-gradient(#ffffff26 0 0) center / 100% 2px no-repeat;
-}
-
-.notch, .bead { position: absolute; top: 50%; translate: -50% -50% }
-
-.notch {
-  left: 50%;
-  height: 100%;
-  border: 1px solid var(--veil);
-  border-radius: 0.25rem;
-  background: color-mix(in srgb, var(--veil) 22%, var(--card));
-}
-
-.bead {
-  width: 0.8rem;
-  aspect-ratio: 1;
-  border-radius: 50%;
-  background: var(--tone);
-  box-shadow: 0 0 0.6rem color-mix(in srgb, var(--tone) 70%, transparent);
-}

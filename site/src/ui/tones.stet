@@ -2,18 +2,10 @@
 import icons { Icon }
 import ../drum/pitch
 import ../game/score { Reading }
+import ./gauge { Gauge }
 import ./player
 import ./session
 import ./skins { ModePicture }
-
-// A gauge shows gaps up to an octave, and magnifies those that are under `fine_gap` cents.
-const widest_gap = 1200.0
-const fine_gap = 50.0
-
-// How far from a gauge's middle a gap is drawn, as a percentage of the gauge's width.
-fn gauge_offset(cents: Int) -> F64 {
-  50.0 * ((F64(cents) / fine_gap).asinh() / (widest_gap / fine_gap).asinh()).clamp(-1.0, 1.0)
-}
 
 fn in_hertz(cents: Int) -> Text { "{pitch.hertz(cents).to_fixed(0)} Hz" }
 
@@ -52,15 +44,12 @@ view Tone(tone: Int, reading: Reading) {
       aria-pressed={player.watched == tone}
       on.click={player.play_tone(:yours, tone)}
     >
-      <ModePicture tone={tone}/>
       <small>"{tone + 1}"</small>
+      <ModePicture tone={tone}/>
     </button>
     <span class="yours">{in_hertz(reading.pitch)}</span>
     <span class="verdict">{describe(reading)}</span>
-    <div class="gauge" aria-hidden="true">
-      <div class="notch" style.width="{2.0 * gauge_offset(session.target.tolerance)}%"></div>
-      <div class="bead" style.left="{50.0 + gauge_offset(reading.gap())}%"></div>
-    </div>
+    <Gauge reading={reading}/>
     <button
       class="small wanted"
       class.sounding={player.is_sounding(:mystery, tone)}

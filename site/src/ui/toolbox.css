@@ -27,8 +27,8 @@ button :global(svg) { width: 1.35rem; height: 1.35rem }
 
 .bump { fill: none; stroke: currentColor; stroke-width: 2; stroke-linecap: round }
 
-.size { flex: 1; display: flex; align-items: center; gap: 0.9rem; padding-inline: 0.5rem }
-.size input { flex: 1; accent-color: var(--ember) }
+.size { flex: 1; display: flex; align-items: center; gap: 0.9rem; margin: 0 0.5rem }
+.size input { flex: 1; margin: 0; accent-color: var(--ember) }
 
 @media (width < 58rem) {
   .toolbox { flex-direction: row; gap: 0.25rem }

@@ -6,8 +6,8 @@ h2 { font-size: 2.2rem }
 
 .drums { display: flex; justify-content: center; gap: 1rem }
 
-figure { flex: 0 1 17rem; margin: 0 }
-figcaption { display: grid }
+figure { flex: 0 1 17rem; margin: 0.75rem 0 0 }
+figcaption { display: grid; margin-top: 0.5rem }
 strong { color: var(--skin) }
 
 .lesson { max-width: 36rem; margin: 1rem auto; color: var(--skin); font: 1.1rem/1.4 var(--font-heading) }

@@ -28,7 +28,7 @@ test "a match isn't won until the rim is let go" {
   expect tab.count(role(:dialog)) == 1
 }
 
-test "the glaze comes and goes with the match, but a mystery is unveiled only once" {
+test "the glaze comes and goes with the match, and the dialog comes back only if it's asked for" {
   tab = open_page()
   match_the_egg(tab)
   tab.press("escape")
@@ -37,4 +37,6 @@ test "the glaze comes and goes with the match, but a mystery is unveiled only on
   expect tab.count(css(".board .glazed")) == 0
   tab.click("Redo")
   expect tab.count(css(".board .glazed")) == 1 and tab.count(role(:dialog)) == 0
+  tab.click("See the two together")
+  expect tab.is_visible("It was the Egg")
 }
