@@ -37,7 +37,7 @@ pub table lesson(mystery: Mystery) -> Str {
   :clover => "With three equal leaves, a drum rocks as easily in one direction as in another, just as a round one does. So its second and third tones stay together."
   :moon   => "A bend makes little difference to the tones. A straight drum that tapers in the same way sounds much the same."
   :fish   => "Behind a narrow neck, a lobe keeps a tone to itself. You can tune that one and leave the rest almost alone."
-  :twins  => "In 1966 Mark Kac asked whether one can hear the shape of a drum. In 1992 Gordon, Webb and Wolpert showed that one can't: these two shapes share every tone."
+  :twins  => "In 1966 Mark Kac asked whether one can hear the shape of a drum. In 1992 Gordon, Webb and Wolpert showed that one can't: the mystery and its twin share every tone."
 }
 
 pub fn Mystery.drum(self) -> Drum { drum_of(@outline()) }
@@ -49,7 +49,7 @@ pub fn round_drum() -> Drum { drum_of(Outline.circle(300.0)) }
 
 // This has a different shape from the last mystery, and the same tones.
 pub fn other_twin() -> Drum {
-  drum_of(corners(150.0, [(1, 1), (-1, 1), (-1, 3), (-3, 3), (-3, 1), (1, -3), (1, -1), (3, -1)]))
+  drum_of(corners(150.0, [(-1, -3), (-3, -1), (-3, 1), (1, 1), (1, 3), (3, 1), (1, -1), (-1, -1)]))
 }
 
 pub fn Mystery.outline(self) -> Outline {

@@ -10,5 +10,15 @@ test "the twins of Gordon, Webb and Wolpert have the same tones, to the cent" {
   expect Target.of(Mystery.twins.drum(), 6, 0).is_matched_by(other_twin())
 }
 
+test "the twins aren't one shape turned or mirrored, since their longest sides differ" {
+  longest = [Mystery.twins.outline(), other_twin().outline].map(outline => {
+    var length = 0.0
+    for i, point in outline.points { length = max(length, point.distance_to(outline.at(i + 1))) }
+    length.round()
+  })
+
+  expect longest == [849.0, 600.0]
+}
+
 expect Mystery.egg.next() == :seed
 expect Mystery.twins.next() is none
