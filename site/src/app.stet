@@ -10,6 +10,7 @@ import ./ui/mystery_card { MysteryCard, Shelf }
 import ./ui/player
 import ./ui/session
 import ./ui/speaker { Speaker, WebAudioSpeaker }
+import ./ui/tips { Tips }
 import ./ui/tones { Tones }
 import ./ui/toolbox { SizeSlider, Toolbox }
 import ./ui/unveiling { Unveiling }
@@ -68,6 +69,7 @@ view Page() {
       <div class="listening">
         <MysteryCard/>
         <Tones/>
+        <Tips/>
       </div>
     </main>
     if session.is_unveiling { <Unveiling/> }

@@ -57,3 +57,23 @@ test "any scribble gives a drum or a refusal" (places: List<(u8, u8)>) {
   drum = Drum.of(from_stroke(stroke)) catch _ { return }
   expect drum.modes[0].pitch <= drum.modes[1].pitch
 }
+
+// These two check the tips that the page gives.
+test "pinching a waist draws the two lowest tones together" {
+  dented = tugged(Outline.circle(300.0), 0, :thumb, Point(-200.0, 0.0))
+  waisted =
+    Drum.of(tugged(dented, dented.nearest_to(Point(200.0, 500.0)), :thumb, Point(200.0, 0.0)))
+
+  // In a circle, they're 806 cents apart.
+  expect waisted.modes[1].pitch - waisted.modes[0].pitch < 400
+}
+
+test "a lobe lowers most the tone that moves most beside it" {
+  round = Drum.of(Outline.circle(300.0))
+  lobed = Drum.of(tugged(round.outline, 0, :thumb, Point(100.0, 0.0)))
+  beside = Point(750.0, 500.0)
+  expect lobed.modes[1].surface.height_at(beside).abs()
+    > lobed.modes[2].surface.height_at(beside).abs()
+  expect round.modes[1].pitch - lobed.modes[1].pitch
+    > 3 * (round.modes[2].pitch - lobed.modes[2].pitch)
+}
