@@ -5,6 +5,7 @@ import widgets/toasts { ToastList }
 import ./ui/advice { HintButton }
 import ./ui/board { Board }
 import ./ui/caption { Caption }
+import ./ui/gauge { GaugeStrip }
 import ./ui/giving { GiveButton }
 import ./ui/mystery_card { MysteryCard, Shelf }
 import ./ui/player
@@ -14,7 +15,6 @@ import ./ui/tips { Tips }
 import ./ui/tones { Tones }
 import ./ui/toolbox { SizeSlider, Toolbox }
 import ./ui/unveiling { Unveiling }
-import ./ui/gauge { GaugeStrip }
 
 // The tones are worked out at every move of a drag, so that part runs as Wasm.
 const config = site.Config { wasm: ["site/src/algebra/subspace"] }

@@ -38,13 +38,14 @@ task report_damaged_link {
 }
 
 task save_drum {
-  restart on @puzzle, @bench.settled.outline
+  restart on @puzzle.name, @bench.settled.outline
 
   progress.keep_drum(@puzzle.name, @bench.settled)
 }
 
 task notice_first_match {
   run while @is_matched
+  restart on @puzzle.name
 
   if not @is_solved {
     progress.mark_solved(@puzzle.name)
