@@ -13,6 +13,9 @@ fn place_of(tab: BrowserTab, selector: Str) -> (Int, Int) {
 
 test "dragging along a hint's arrow gives the same tones as having it done for you" {
   tab = open_page()
+
+  // The hint has to change the tool, since it's for the palm.
+  tab.click("Finger")
   tab.click("Draw")
   tab.click("Hint")
   drag(tab, [place_of(tab, ".arrow .tail"), place_of(tab, ".arrow .tip")])

@@ -78,3 +78,13 @@ test "nothing is played while the sound is muted" {
   tab.click("Hear yours")
   expect strikes().size == 1
 }
+
+test "after a match, Hear both strikes the player's drum and then the mystery" {
+  tab = open_page()
+  hands.match_the_egg(tab)
+  wait(1s)
+  tab.click("Hear both")
+  wait(2s)
+  [on_finishing, first, second] = strikes() else panic("there are three strikes")
+  expect first == on_finishing and second == "196 Hz, 293 Hz, 327 Hz" and first != second
+}

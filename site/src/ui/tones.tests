@@ -30,6 +30,11 @@ test "a bead is in its notch if its tone is in tune, and left of it if that's lo
   for i, bead in tab.bounding_boxes(css(".bead")) {
     past_edge = bead.x + bead.width / 2.0 - notches[i].x
     expect if i is 1 | 3 { 0.0 < past_edge < notches[i].width } else { past_edge < 0.0 }
+
+    // The fourth tone is 6 cents high, in a notch that runs from -15 to 15.
+    if i == 3 {
+      expect (past_edge / notches[i].width).is_near(21.0 / 30.0, 0.02)
+    }
   }
 }
 

@@ -40,3 +40,17 @@ test "the glaze comes and goes with the match, and the dialog comes back only if
   tab.click("See the two together")
   expect tab.is_visible("It was the Egg")
 }
+
+test "the last mystery is shown with its twin, which has another shape and the same tones" {
+  tab = open_page()
+  tab.click("Mystery VIII")
+  tab.click("Draw")
+  drag(tab, [
+    (50, 50), (50, 350), (650, 950), (648, 648), (950, 650), (650, 350), (348, 352), (350, 50),
+  ])
+  tones = "292 · 350 · 416 · 466 · 491 · 552 Hz"
+  expect tab.texts(css("figure small"))[1..] == [tones, tones]
+  expect tab.attribute(css("figure:nth-child(2) .skin"), "points")
+    != tab.attribute(css("figure:nth-child(3) .skin"), "points")
+  expect tab.texts(css("dialog button")) == ["Hear both", "Keep shaping"]
+}
