@@ -42,6 +42,7 @@ pub fn find_split(knot_count: Size, threads: [Thread]) -> List<Bool>? {
   var reached = List.filled(knot_count, false)
   reached[0] = true
   loop {
+    // A knot is only ever reached along a thread, so no split can part it from knot 0.
     invariant reached.size == knot_count and reached[0] and is_tied_to_first(threads, reached)
 
     if not spread(threads, edit reached) { break }
