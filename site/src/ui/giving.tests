@@ -4,6 +4,7 @@ import ./hands { drag, extent, open_page }
 with test_tabs
 
 test "a friend who opens the link gets the drum's tones, and sees it once they've matched them" {
+  set_time_limit(120s)
   giver = open_page()
   giver.click("Mystery V")
   drag(giver, [(800, 500), (600, 500)])

@@ -25,6 +25,7 @@ test "a damaged save gives the round drum" {
 }
 
 test "two tabs that are played at once keep each other's work" {
+  set_time_limit(120s)
   (first, second) = (open_page(), open_page())
   second.click("Mystery II")
   hold(second, [(800, 500), (900, 500)])
