@@ -9,6 +9,15 @@ test "a drum needs forty knots" {
   expect Drum.of(rectangle(100, 100, 11 * 25, 5 * 25)).modes.size == 6
 }
 
+test "a scrap doesn't count toward the forty knots" {
+  thirty_nine_and_one = polygon([
+    (150, 450), (500, 450), (500, 505), (610, 505), (610, 490), (640, 490),
+    (640, 522), (610, 522), (610, 520), (500, 520), (500, 550), (150, 550),
+  ])
+  expect Skin.inside(thirty_nine_and_one).knots.size == 40
+  expect Drum.of(thirty_nine_and_one) fails :too_small
+}
+
 test "a rim can't be of any length" {
   rim = List.filled_by(601, i => Point(500.0, 500.0) + Point.at_angle(F64(i) / 100.0) * 400.0)
   expect Drum.of(Outline.through(rim)) fails :too_long

@@ -77,3 +77,22 @@ test "a lobe lowers most the tone that moves most beside it" {
   expect round.modes[1].pitch - lobed.modes[1].pitch
     > 3 * (round.modes[2].pitch - lobed.modes[2].pitch)
 }
+
+fn drawn(corners: [(Int, Int)]) -> Outline {
+  points = polygon(corners).points
+  from_stroke(points + [points[0]])
+}
+
+test "a drawn triangle is a drum at every size, wherever its corners fall on the grid" {
+  set_time_limit(120s)
+  triangle = drawn([(520, 890), (180, 520), (640, 130)])
+  for span in 200..=520 { expect Drum.of(resized(triangle, F64(span))) succeeds }
+}
+
+test "a drawn star is a drum, though two of its tips are scraps" {
+  star = drawn([
+    (371, 481), (256, 260), (479, 372), (653, 194), (615, 440),
+    (838, 551), (593, 591), (556, 838), (442, 616), (196, 657),
+  ])
+  expect Drum.of(star).outline == star
+}

@@ -32,6 +32,14 @@ test "the round drum isn't offered as a challenge" {
   expect tab.has_text(css("dialog"), "Reshape it first") and tab.count(css("dialog input")) == 0
 }
 
+test "a gift opens though its outline has a scrap" {
+  tab = open_page("/?drum=AAwBkASwB9AEsAfQB-QJiAfkCYgHqArIB6gKyAgoCYgIKAmICCAH0AggB9AK8AGQCvA")
+  expect tab.texts(css(".mystery h2")) == ["The gift"]
+
+  // These come from the grid's formula for a square of 16 cells.
+  expect tab.texts(css(".wanted")) == ["305 Hz", "480 Hz", "480 Hz", "606 Hz", "673 Hz"]
+}
+
 test "a damaged link says so, and the shelf can be played instead" {
   tab = open_page("/?drum=AAAA")
   expect tab.has_text(css(".toast"), "couldn't be read")

@@ -39,6 +39,37 @@ test "a figure of eight and a dot are refused, and the pen stays in hand" {
   expect extent(tab) == [200, 200, 800, 800] and tab.is_disabled("Undo")
 }
 
+test "a plain triangle is accepted and kept, though a corner holds a scrap" {
+  tab = open_page()
+  tab.click("Mystery IV")
+  tab.click("Draw")
+  drag(tab, [(510, 890), (170, 520), (630, 130), (510, 890)])
+  expect tab.count(css(".refused, .cut-off")) == 0
+  tones = tab.texts(css(".yours"))
+  expect tones == ["349 Hz", "492 Hz", "561 Hz", "636 Hz"]
+
+  tab.reload()
+  expect tab.texts(css(".yours")) == tones
+}
+
+test "two rooms with a thin waist are refused, with red dots in one of them" {
+  tab = open_page()
+  tab.click("Draw")
+  drag(tab, [
+    (100, 300), (400, 300), (400, 505), (600, 505), (600, 300), (900, 300), (900, 700),
+    (600, 700), (600, 520), (400, 520), (400, 700), (100, 700), (100, 300),
+  ])
+  expect tab.has_text(css(".caption"), "the red dots are a separate patch")
+  expect extent(tab) == [200, 200, 800, 800]
+
+  (board, dots) = (tab.bounding_box(css("#board")), tab.bounding_boxes(css(".cut-off")))
+  on_left = dots.count(dot => dot.x < board.x + board.width / 2.0)
+  expect on_left == 0 or on_left == dots.size
+
+  // A room has 11 knots by 15, and four more where the pen has rounded off its doorway.
+  expect dots.size == 11 * 15 + 4
+}
+
 test "half the size is an octave higher, and each step can be undone and redone" {
   tab = open_page()
   tab.type("Size", "300")
