@@ -1,7 +1,8 @@
 // A drum is an outline that has been accepted, together with its tones.
 import ./outline { Outline }
-import ./patches { find_split, is_one_patch }
+import ./patches { find_split }
 import ./point { Point }
+import ./scraps { has_two_patches, knots_in_patches }
 import ./skin { Skin }
 import ./vibration { Mode, mode_count, modes_of }
 
@@ -24,11 +25,13 @@ pub type Drum { pub readonly outline: Outline, pub readonly modes: List<Mode> }
 // doesn't can still have a waist that's too thin for any thread to pass through.
 spec fn encloses_one_patch(outline: Outline) -> Bool {
   skin = Skin.inside(outline)
-  not outline.meets_itself() and is_one_patch(skin.knots.size, skin.threads)
+  not outline.meets_itself() and not has_two_patches(skin.knots.size, skin.threads)
 }
 
 spec fn has_workable_size(outline: Outline) -> Bool {
-  outline.points.size <= max_points and Skin.inside(outline).knots.size >= min_knots
+  skin = Skin.inside(outline)
+  outline.points.size <= max_points
+    and knots_in_patches(skin.knots.size, skin.threads).size >= min_knots
 }
 
 pub fn Drum.of(outline: Outline) -> Drum {

@@ -17,7 +17,7 @@ pub spec fn is_one_patch(knot_count: Int, threads: [Thread]) -> Bool {
   every sides: List<Bool> { not is_split(knot_count, threads, sides) }
 }
 
-spec fn is_uncut(knot_count: Int, threads: [Thread], sides: [Bool]) -> Bool {
+pub spec fn is_uncut(knot_count: Int, threads: [Thread], sides: [Bool]) -> Bool {
   sides.size == knot_count and every thread in threads { sides[thread.from] == sides[thread.to] }
 }
 
