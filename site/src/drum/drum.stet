@@ -6,18 +6,18 @@ import ./scraps { has_two_patches, knots_in_patches }
 import ./skin { Skin }
 import ./vibration { Mode, mode_count, modes_of }
 
-// With fewer knots than this, the grid is too coarse to show six modes.
+// With fewer knots than this, the grid is too coarse to show six modes. Scraps don't count.
 const min_knots = 40
 
 // A longer rim would be slow to check while it's dragged. An ordinary one has about 120 points.
 pub const max_points = 600
 
-// `pinched_off` has the places of the knots that were cut off from the rest.
+// `pinched_off` has the places of the knots that were cut off from the rest, apart from scraps.
 pub type Refusal = too_long | crossed | too_small | pinched_off(List<Point>)
 
 pub type Drum { pub readonly outline: Outline, pub readonly modes: List<Mode> }
-  // Its tones are always those of its own outline.
-  claim identical(@modes, modes_of(Skin.inside(@outline)))
+  // Its tones are always those of its own outline, with the scraps left out.
+  claim identical(@modes, modes_of(Skin.inside(@outline).without_scraps()))
   claim @modes.size == mode_count
   claim encloses_one_patch(@outline)
 
@@ -34,14 +34,23 @@ spec fn has_workable_size(outline: Outline) -> Bool {
     and knots_in_patches(skin.knots.size, skin.threads).size >= min_knots
 }
 
+spec fn is_on_patch(outline: Outline, place: Point) -> Bool {
+  any knot in Skin.inside(outline).without_scraps().knots { identical(knot.node.position(), place) }
+}
+
 pub fn Drum.of(outline: Outline) -> Drum {
   claim succeeds == (has_workable_size(outline) and encloses_one_patch(outline))
   claim if succeeds { identical(result.outline, outline) }
 
+  // A player is only shown a separate patch if there are two, and never a scrap as part of it.
+  claim if fails :pinched_off(places) {
+    not encloses_one_patch(outline) and every place in places { is_on_patch(outline, place) }
+  }
+
   if outline.points.size > max_points { fail Refusal.too_long }
   if outline.meets_itself() { fail Refusal.crossed }
 
-  skin = Skin.inside(outline)
+  skin = Skin.inside(outline).without_scraps()
   if skin.knots.size < min_knots { fail Refusal.too_small }
   if find_split(skin.knots.size, skin.threads) is some(sides) {
     fail Refusal.pinched_off(smaller_side(skin, sides))

@@ -28,11 +28,39 @@ test "a loop that's too small to hold a knot is still a second patch" {
   expect Drum.of(looped) fails :crossed
 }
 
+const small_room = [
+  Point(625.0, 500.0), Point(650.0, 500.0), Point(625.0, 525.0), Point(650.0, 525.0),
+]
+
 test "a waist is refused once no thread passes through it" {
   expect Drum.of(two_rooms(495, 510)).modes.size == 6
-
-  small_room = [Point(625.0, 500.0), Point(650.0, 500.0), Point(625.0, 525.0), Point(650.0, 525.0)]
   expect Drum.of(two_rooms(505, 520)) fails :pinched_off(places) and places == small_room
+}
+
+// A spike along one of the grid's diagonals, from the top of a room at the height 300. It holds a
+// knot in each row, and no thread.
+fn spike(x: Int) -> List<Point> {
+  polygon([(x + 5, 300), (x + 7, 290), (x + 200, 100), (x + 10, 300)]).points
+}
+
+// Puts 15 spikes of 7 scraps on the first edge, which has to run from (100, 300) to (500, 300).
+fn with_spikes(outline: Outline) -> Outline {
+  spikes = List.filled_by(15, i => 125 + 25 * i).flat_map(spike)
+  Outline.through(outline.points[..1] + spikes + outline.points[1..])
+}
+
+test "any number of scraps leave the tones and the movements as they were, and the rim as it is" {
+  plain = rectangle(100, 300, 400, 300)
+  spiky = with_spikes(plain)
+  expect Skin.inside(spiky).knots.size == Skin.inside(plain).knots.size + 15 * 7
+
+  drum = Drum.of(spiky)
+  expect drum.outline == spiky and drum.modes == Drum.of(plain).modes
+}
+
+test "scraps get no red dots, and don't hide a second patch" {
+  expect Drum.of(with_spikes(two_rooms(505, 520))) fails :pinched_off(places)
+    and places == small_room
 }
 
 test "any lumpy drum has rising tones, and none is deeper than a circle of its area" (

@@ -21,12 +21,12 @@ pub spec fn is_uncut(knot_count: Int, threads: [Thread], sides: [Bool]) -> Bool 
   sides.size == knot_count and every thread in threads { sides[thread.from] == sides[thread.to] }
 }
 
-// No way of choosing sides can part a reached knot from knot 0 without cutting a thread.
-spec fn is_tied_to_first(threads: [Thread], reached: [Bool]) -> Bool {
+// No way of choosing sides can part a reached knot from `start` without cutting a thread.
+pub spec fn is_tied_to(start: Int, threads: [Thread], reached: [Bool]) -> Bool {
   every sides: List<Bool> {
     if is_uncut(reached.size, threads, sides) {
       every knot in 0..reached.size {
-        if reached[knot] { sides[knot] == sides[0] }
+        if reached[knot] { sides[knot] == sides[start] }
       }
     }
   }
@@ -39,23 +39,33 @@ pub fn find_split(knot_count: Size, threads: [Thread]) -> List<Bool>? {
   claim if result is some(sides) { is_split(knot_count, threads, sides) }
   claim if result is none { is_one_patch(knot_count, threads) }
 
-  var reached = List.filled(knot_count, false)
-  reached[0] = true
-  loop {
-    // A knot is only ever reached along a thread, so no split can part it from knot 0.
-    invariant reached.size == knot_count and reached[0] and is_tied_to_first(threads, reached)
-
-    if not spread(threads, edit reached) { break }
-  }
-
+  reached = piece_around(0, knot_count, threads)
   if reached.has(false) { reached } else { none }
 }
 
-// Follows each thread that has only one end reached. Returns false if there were none.
-fn spread(threads: [Thread], edit reached: List<Bool>) -> Bool {
-  proved require is_net(reached.size, threads) and is_tied_to_first(threads, reached)
-  proved require reached.size > 0 and reached[0]
-  claim reached.size == old reached.size and reached[0] and is_tied_to_first(threads, reached)
+// Says of each knot whether threads lead to it from `start`.
+pub fn piece_around(start: Size, knot_count: Size, threads: [Thread]) -> List<Bool> {
+  proved require start < knot_count and is_net(knot_count, threads)
+  claim is_uncut(knot_count, threads, result)
+    and result[start]
+    and is_tied_to(start, threads, result)
+
+  var reached = List.filled(knot_count, false)
+  reached[start] = true
+  loop {
+    // A knot is only ever reached along a thread, so no split can part it from `start`.
+    invariant reached.size == knot_count and reached[start] and is_tied_to(start, threads, reached)
+
+    if not spread(start, threads, edit reached) { return reached }
+  }
+}
+
+// Follows each thread that has only one end reached. Returns false if there were none. Only the
+// proof needs `start`.
+fn spread(start: Size, threads: [Thread], edit reached: List<Bool>) -> Bool {
+  proved require is_net(reached.size, threads) and start < reached.size
+  proved require reached[start] and is_tied_to(start, threads, reached)
+  claim reached.size == old reached.size and reached[start] and is_tied_to(start, threads, reached)
   claim result or is_uncut(reached.size, threads, reached)
 
   var has_spread = false

@@ -1,4 +1,4 @@
-fn net(pairs: [(Size, Size)]) -> List<Thread> { pairs.map(((from, to)) => Thread { from, to }) }
+pub fn net(pairs: [(Size, Size)]) -> List<Thread> { pairs.map(((from, to)) => Thread { from, to }) }
 
 expect find_split(1, net([])) is none
 expect find_split(4, net([(0, 2), (1, 3)])) == [true, false, true, false]

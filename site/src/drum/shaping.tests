@@ -96,3 +96,19 @@ test "a drawn star is a drum, though two of its tips are scraps" {
   ])
   expect Drum.of(star).outline == star
 }
+
+test "a drawn triangle or star is a drum, however it's placed and turned" (
+  turn: u8,
+  right: i8,
+  down: i8,
+  is_star: Bool,
+) {
+  middle = board_center + Point(F64(right), F64(down)) / 2.0
+  count = if is_star { 10 } else { 3 }
+  stroke = List.filled_by(count + 1, i => {
+    radius = if is_star and i % 2 == 0 { 130.0 } else { 340.0 }
+    middle + Point.at_angle(F64(turn) + tau * F64(i) / F64(count)) * radius
+  })
+
+  expect Drum.of(from_stroke(stroke)) succeeds
+}

@@ -2,8 +2,9 @@
 // outline, and a thread between two neighbors unless the rim comes between them.
 import ./grid { Node }
 import ./outline { Outline }
-import ./patches { Thread, is_net }
+import ./patches { Thread, is_net, is_one_patch }
 import ./point { Point }
+import ./scraps { has_two_patches, knots_in_patches, renumbered, knots_to_keep, threads_among }
 
 // A node this close to the rim counts as part of it.
 const rim_thickness = 0.2
@@ -20,6 +21,28 @@ pub fn Skin.inside(outline: Outline) -> Skin {
   knots = knots_inside(outline)
   threads = threads_between(knots)
   Skin { knots, threads }
+}
+
+// The rim runs between a scrap and the rest, so leaving it out changes no other knot's stiffness.
+pub fn Skin.without_scraps(self) -> Skin {
+  spec in_patches = knots_in_patches(@knots.size, @threads)
+  claim identical(result.knots, in_patches.map(knot => @knots[knot]))
+  claim result.threads == renumbered(in_patches, @threads)
+  claim is_one_patch(result.knots.size, result.threads)
+      == not has_two_patches(@knots.size, @threads) by {
+    scraps.same_patches_are_left(@knots.size, @threads)
+  }
+
+  // A net that's all one patch is left as it is, and so are its tones.
+  claim if is_one_patch(@knots.size, @threads) and @knots.size > 3 { identical(result, self) } by {
+    scraps.one_patch_is_left_whole(@knots.size, @threads)
+  }
+
+  kept = knots_to_keep(@knots.size, @threads)
+  Skin {
+    knots: kept.map(knot => @knots[knot]),
+    threads: threads_among(kept, @knots.size, @threads),
+  }
 }
 
 fn knots_inside(outline: Outline) -> List<Knot> {
