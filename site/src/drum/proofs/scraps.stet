@@ -9,25 +9,13 @@ proof fn large_piece_has_no_scrap(start: Int, threads: [Thread], piece: [Bool]) 
     if piece[knot] { not is_in_scrap(piece.size, threads, knot) }
   }
 
+  // Whichever side has `start` has all of its piece.
   prove every sides: List<Bool> {
     if is_uncut(piece.size, threads, sides) and sides[start] { sides.count(side => side) > 3 }
-  } by {
-    subset_is_smaller(piece, sides)
   }
 }
 
-proof fn subset_is_smaller(inner: [Bool], outer: [Bool]) {
-  require inner.size == outer.size and every i in 0..inner.size {
-    if inner[i] { outer[i] }
-  }
-
-  claim inner.count(side => side) <= outer.count(side => side)
-
-  if inner.size > 0 {
-    subset_is_smaller(inner[..inner.size - 1], outer[..outer.size - 1])
-  }
-}
-
+// Leaving out the scraps neither joins two patches nor parts one.
 pub proof fn same_patches_are_left(knot_count: Size, threads: [Thread]) {
   require is_net(knot_count, threads)
 
@@ -59,6 +47,7 @@ proof fn split_was_there_before(knot_count: Size, threads: [Thread], sides: [Boo
 
   claim has_two_patches(knot_count, threads)
 
+  // The scraps can all go on one side, since no thread runs between them and a knot that's kept.
   spec whole =
     range_list(0, knot_count).map(knot => kept.find(knot) is some(place) and sides[place])
   prove every thread in threads {
