@@ -1,0 +1,102 @@
+// The list of tones has to fit any window, whatever it lists.
+import test_tabs { BoundingBox, BrowserTab, css }
+import ../drum/code
+import ../drum/outline { Outline }
+import ../drum/point { Point }
+import ../drum/shapes { rectangle }
+import ../game/puzzle { Puzzle }
+import ./hands { open_page }
+
+with test_tabs
+
+// A sliver that just covers a row and a column of knots rings at over 15,000 Hz, and a drum that
+// fills the board at 135 Hz. So these two give the longest words, and put beads at both ends.
+fn shrillest() -> Text {
+  (near, far, end) = (74.75, 75.25, 600.25)
+  corners = [(near, near), (end, near), (end, far), (far, far), (far, end), (near, end)]
+  code.encode(Outline.through(corners.map(((x, y)) => Point(x, y))))
+}
+
+fn deepest() -> Text { code.encode(rectangle(50, 50, 900, 900)) }
+
+// The page goes from one column to three at 928.
+fn widths() -> List<Int> {
+  List.filled_by(13, i => 320 + 13 * i) + [927] + List.filled_by(12, i => 928 + 56 * i)
+}
+
+fn is_within(inner: BoundingBox, outer: BoundingBox) -> Bool {
+  outer.x <= inner.x
+    and inner.x + inner.width <= outer.x + outer.width
+    and outer.y <= inner.y
+    and inner.y + inner.height <= outer.y + outer.height
+}
+
+fn faults(tab: BrowserTab, width: Int) -> List<Text> {
+  var found = List<Text>()
+  if tab.overflows_horizontally(css("html")) { found.push("the page scrolls") }
+  if tab.overflows_horizontally(css(".tones :is(header, h2, p, ol, button, span)")) {
+    found.push("a part is cut short")
+  }
+
+  list = tab.bounding_box(css(".tones"))
+  margin = if width < 928 { 12.0 } else { 24.0 }
+  if list.x < margin or list.x + list.width > F64(width) - margin { found.push("a margin is lost") }
+
+  // A row has its picture, pitch, verdict, gauge, bead and button. A bead may lie on its gauge.
+  rows = tab.bounding_boxes(css(".tones :is(li, li > *, .bead)"))
+  for boxes in rows.chunks(7) {
+    (row, parts) = (boxes[0], boxes[1..])
+    if not parts.all(part => is_within(part, row)) { found.push("a part leaves its row") }
+    for later in 0..parts.size {
+      for earlier in 0..later {
+        if (earlier, later) != (3, 4) and parts[earlier].overlaps(parts[later]) {
+          found.push("parts {earlier} and {later} overlap")
+        }
+      }
+    }
+  }
+
+  if tab.bounding_boxes(css(".mode-picture")).any(box => box.width < 32.0) {
+    found.push("a picture is tiny")
+  }
+
+  if tab.bounding_boxes(css(".tones .gauge")).any(box => box.width < 100.0) {
+    found.push("a gauge is short")
+  }
+
+  found
+}
+
+test "from 320 pixels up, every part of every tone is whole, however far out of tune it is" {
+  set_time_limit(180s)
+  (yours, gift) = each((shrillest(), deepest()), (deepest(), shrillest()))
+
+  // These have lists of each length, from three tones to six.
+  hidden = code.decode(gift) else panic("the gift is a drum")
+  puzzles = [
+    Puzzle.from_shelf(:egg),
+    Puzzle.from_shelf(:shard),
+    Puzzle.from_friend(hidden),
+    Puzzle.from_shelf(:twins),
+  ]
+
+  tab = open_page("/?drum={gift}")
+  drums = puzzles.map(puzzle => "\"{puzzle.name}\":\"{yours}\"").join(",")
+  tab.store(:local, "progress", `{"solved":[],"latest":"","drums":{` + drums + "}}")
+
+  var misfits = List<Text>()
+  for puzzle in puzzles {
+    tab.click(puzzle.heading)
+    expect tab.texts(css(".yours"))[0] is "135 Hz" | "15533 Hz"
+
+    // A tall window has the largest pictures and the widest board, so it leaves the least room.
+    for width in widths() {
+      tab.resize(width, 1100)
+      if faults(tab, width).first() is some(fault) {
+        misfits.push("{puzzle.heading} at {width}: {fault}")
+      }
+    }
+  }
+
+  expect misfits == []
+}
