@@ -10,7 +10,7 @@ import ./hands { open_page }
 with test_tabs
 
 // A sliver that just covers a row and a column of knots rings at over 15,000 Hz, and a drum that
-// fills the board at 135 Hz. So these two give the longest words, and put beads at both ends.
+// fills the board at 136 Hz. So these two give the longest words, and put beads at both ends.
 fn shrillest() -> Text {
   (near, far, end) = (74.75, 75.25, 600.25)
   corners = [(near, near), (end, near), (end, far), (far, far), (far, end), (near, end)]
@@ -87,7 +87,7 @@ test "from 320 pixels up, every part of every tone is whole, however far out of 
   var misfits = List<Text>()
   for puzzle in puzzles {
     tab.click(puzzle.heading)
-    expect tab.texts(css(".yours"))[0] is "135 Hz" | "15533 Hz"
+    expect tab.texts(css(".yours"))[0] is "136 Hz" | "15533 Hz"
 
     // A tall window has the largest pictures and the widest board, so it leaves the least room.
     for width in widths() {

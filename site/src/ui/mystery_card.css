@@ -24,7 +24,7 @@
 
 .mystery {
   display: grid;
-  grid-template-columns: min(6.5rem, 20vw) 1fr;
+  grid-template-columns: minmax(0, min(6.5rem, 20vw)) 1fr;
   align-items: center;
   gap: 1rem;
   padding: 0.8rem 1rem;

@@ -1,11 +1,12 @@
-.tones { display: grid; gap: 0.4rem }
+/* As a container, the list takes the width that it's given, and can't widen the page. */
+.tones { container-type: inline-size; display: grid; gap: 0.4rem }
 
 header { display: flex; align-items: baseline; gap: 0.75rem }
 h2 { font-size: 1.3rem }
 .tally { margin-inline-end: auto; color: var(--muted-foreground) }
 .goal { color: var(--muted-foreground); font-size: 0.8rem }
 
-ol { display: grid; gap: 0.3rem; margin: 0; padding: 0; list-style: none }
+ol { --picture-width: 5.2rem; display: grid; gap: 0.3rem; margin: 0; padding: 0; list-style: none }
 
 li {
   --tone: var(--ember);
@@ -29,10 +30,11 @@ li.in-tune { --tone: var(--glaze) }
 .yours { grid-area: yours; align-self: end; color: var(--skin); font-weight: 600 }
 .verdict { grid-area: verdict; place-self: end; color: var(--tone); font-size: 0.8rem }
 
+/* If the words in a row are very long, its picture gives way. */
 .mode {
   grid-area: mode;
   display: grid;
-  grid-template-columns: auto var(--picture-width, 5.2rem);
+  grid-template-columns: auto minmax(2rem, var(--picture-width));
   align-items: center;
   gap: 0.35rem;
   margin-block: 0.2rem;
@@ -52,3 +54,24 @@ ol:has(li:nth-child(5)) { --picture-width: clamp(2rem, (100dvh - 32rem) / 6, 4.4
 .wanted { grid-area: wanted; border-color: #b9aef033; background: #2c2545; color: var(--veil) }
 .wanted:hover { border-color: var(--veil) }
 .wanted.sounding { background: var(--veil); color: #1d1638 }
+
+/* The list is this narrow on a phone, and also beside a large board. */
+@container (width < 25rem) {
+  li {
+    grid-template:
+      "mode yours wanted" 1fr
+      "mode verdict wanted"
+      "mode gauge gauge" 1fr / auto 1fr auto;
+    column-gap: 0.6rem;
+    line-height: 1.25;
+  }
+
+  .verdict { justify-self: start }
+  .mode { grid-template-columns: auto minmax(2rem, min(var(--picture-width), 100cqi - 15rem)) }
+}
+
+@container (width < 20rem) {
+  header { display: grid; grid-template: "title hear" "tally hear" / 1fr auto; align-items: center; row-gap: 0 }
+  header button { grid-area: hear }
+  h2, .tally { margin-block: 0 }
+}
