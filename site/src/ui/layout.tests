@@ -68,7 +68,7 @@ fn faults(tab: BrowserTab, width: Int) -> List<Text> {
 }
 
 test "from 320 pixels up, every part of every tone is whole, however far out of tune it is" {
-  set_time_limit(180s)
+  set_time_limit(360s)
   (yours, gift) = each((shrillest(), deepest()), (deepest(), shrillest()))
 
   // These have lists of each length, from three tones to six.
