@@ -5,6 +5,8 @@ import ../drum/outline { Outline, on_board }
 import ../drum/point { Point }
 import ../drum/shaping { Touch }
 
+part proofs/bench
+
 const max_undo_steps = 100
 
 // A stroke ignores any move that's shorter than this.
@@ -27,8 +29,14 @@ pub type Bench {
   pub readonly refused: Refused? = none,
   history: History<Drum>,
 }
+  // Between gestures, the drum that's heard and scored is the one that's saved.
+  claim if @gesture is :idle { identical(@drum, @settled) }
+  claim @history.max_steps == max_undo_steps
 
 pub fn Bench.new(drum: Drum) -> Bench {
+  claim identical(result.drum, drum) and result.is_at_rest()
+  claim not result.can_undo() and not result.can_redo()
+
   Bench { drum, settled: drum, history: History<Drum>.new(max_steps: max_undo_steps) }
 }
 
@@ -36,8 +44,17 @@ pub fn Bench.is_idle(self) -> Bool { @gesture is :idle }
 pub fn Bench.can_undo(self) -> Bool { @history.can_undo() }
 pub fn Bench.can_redo(self) -> Bool { @history.can_redo() }
 
+spec fn Bench.is_at_rest(self) -> Bool { @is_idle() and @refused is none }
+
+// Nothing has changed that taking back the gesture, undoing or redoing would lead to.
+spec fn Bench.has_steps_of(self, other: Bench) -> Bool {
+  identical(@settled, other.settled) and identical(@history, other.history)
+}
+
 // Every new outline comes through here.
 fn Bench.propose(edit self, outline: Outline) {
+  proved require not @is_idle()
+  claim @has_steps_of(old self) and identical(@gesture, old @gesture)
   claim (@refused is none) == (Drum.of(outline) returns _)
   claim if @refused is none {
     identical(@drum.outline, outline)
@@ -61,12 +78,20 @@ pub fn Bench.start_tug(edit self, from: Point, touch: Touch) {
 pub fn Bench.start_drawing(edit self, from: Point) { @start(:drawing([on_board(from)])) }
 
 fn Bench.start(edit self, take gesture: Gesture) {
+  claim identical(@drum, old @drum) and identical(@settled, old @drum)
+
   @settle()
   @gesture = gesture
   @refused = none
 }
 
 pub fn Bench.move_to(edit self, place: Point) {
+  claim @has_steps_of(old self) and @is_idle() == old @is_idle()
+  claim if @refused is not none { identical(@drum, old @drum) }
+
+  // The rest of a drag that has been taken back does nothing.
+  claim if old @is_idle() { identical(self, old self) }
+
   match edit @gesture {
     :tugging(from, held, touch) => {
       grip = @settled.outline.at(held)
@@ -83,42 +108,68 @@ pub fn Bench.move_to(edit self, place: Point) {
 
 // Starts resizing, or goes on with it.
 pub fn Bench.resize(edit self, span: F64) {
+  claim @gesture is :sizing
+  claim if @refused is not none { identical(@drum, old @drum) }
+  claim if old @gesture is :sizing {
+    @has_steps_of(old self)
+  } else {
+    identical(@settled, old @drum)
+  }
+
   if @gesture is not :sizing { @start(:sizing) }
   @propose(shaping.resized(@settled.outline, span))
 }
 
 // Ends the gesture, and keeps what it has made. A refusal stays, so that it can be read.
 pub fn Bench.finish(edit self) {
+  claim @is_idle()
+  claim if @refused is not none or old @gesture is not :drawing(_) { identical(@drum, old @drum) }
+
   if @gesture is :drawing(stroke) { @propose(shaping.from_stroke(stroke)) }
   @settle()
 }
 
 fn Bench.settle(edit self) {
-  if @drum.outline != @settled.outline { @history.record(replace(edit @settled, @drum)) }
+  before = replace(edit @settled, @drum)
+  if @drum.outline != before.outline { @history.record(before) }
   @gesture = :idle
 }
 
 // Ends the gesture, and takes back what it has made.
 pub fn Bench.cancel(edit self) {
+  claim @is_at_rest() and identical(@drum, old @settled) and @has_steps_of(old self)
+
   @drum = @settled
   @gesture = :idle
   @refused = none
 }
 
-// Changes the whole outline in one step.
+// Changes the whole outline in one step, as if it had been drawn.
 pub fn Bench.reshape(edit self, outline: Outline) {
-  @settle()
+  claim (@refused is none) == (Drum.of(outline) returns _) and @is_idle()
+  claim if @refused is none { identical(@drum.outline, outline) }
+  claim if @refused is not none { identical(@drum, old @drum) }
+
+  @start(:drawing(outline.points))
   @propose(outline)
   @settle()
 }
 
 // In the middle of a gesture, this takes back only that gesture.
 pub fn Bench.undo(edit self) {
-  if @is_idle() { @history.undo(edit @settled) }
+  claim @is_at_rest()
+  claim if not old @is_idle() or not old @can_undo() { @has_steps_of(old self) }
+
+  was_idle = @is_idle()
   @cancel()
+  if was_idle and @history.undo(edit @settled) { @drum = @settled }
 }
 
+// In the middle of a gesture, this takes that back first.
 pub fn Bench.redo(edit self) {
-  @history.redo(edit @settled)
+  claim @is_at_rest()
+  claim if not old @can_redo() { @has_steps_of(old self) }
+
   @cancel()
+  if @history.redo(edit @settled) { @drum = @settled }
 }

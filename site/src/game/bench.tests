@@ -1,3 +1,4 @@
+import ../drum/shapes { bow_tie }
 import ./mysteries { round_drum }
 
 fn held_on_the_right() -> Bench {
@@ -88,4 +89,52 @@ test "after any steps in any order, undoing everything gives the first drum" (st
 
   for _ in 0..=steps.size { bench.undo() }
   expect bench.drum == first
+}
+
+test "the last hundred steps can be undone, and no more" {
+  var bench = Bench(Drum.of(Outline.circle(100.0)))
+  for radius in 101..=201 { bench.reshape(Outline.circle(F64(radius))) }
+  for radius in reverse 101..=200 {
+    bench.undo()
+    expect bench.drum.outline == Outline.circle(F64(radius))
+  }
+
+  expect not bench.can_undo()
+}
+
+// Each of these ends with the rim let go.
+type Deed = reshape | resize | be_refused | press | escape | undo_midway | redo_midway | undo | redo
+
+// Returns whether it should have made a new drum. Each `turn` gives another size.
+fn perform(edit bench: Bench, deed: Deed, turn: Int) -> Bool {
+  span = 200.0 + 4.0 * F64(turn)
+  if deed is :resize | :escape | :undo_midway | :redo_midway { bench.resize(span) }
+  if deed is :press { bench.start_tug(Point {}, :palm) }
+  match deed {
+    :reshape => bench.reshape(Outline.circle(span / 2.0))
+    :be_refused => bench.reshape(bow_tie())
+    :resize | :press => bench.finish()
+    :escape => bench.cancel()
+    :undo | :undo_midway => bench.undo()
+    :redo | :redo_midway => bench.redo()
+  }
+
+  deed is :reshape | :resize
+}
+
+test "undo and redo walk along a plain list of the drums that were made" (deeds: [Deed; 16]) {
+  var drums: List<Drum> = [Drum.of(Outline.circle(95.0))], current = 0
+  var bench = Bench(drums[0])
+  for turn, deed in deeds {
+    if perform(edit bench, deed, turn) {
+      expect bench.drum != drums[current]
+      current += 1
+      drums = drums[..current] + [bench.drum]
+    }
+
+    if deed is :undo { current = max(current - 1, 0) }
+    if deed is :redo | :redo_midway { current = min(current + 1, drums.size - 1) }
+    expect bench.drum == drums[current]
+    expect (bench.can_undo(), bench.can_redo()) == (current > 0, current < drums.size - 1)
+  }
 }

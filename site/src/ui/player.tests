@@ -57,6 +57,20 @@ test "what's heard during and after a drag is what's listed" {
   expect strikes() == [tab.texts(css(".yours")).join(", ")]
 }
 
+test "undoing, redoing and taking back a drag each ring the drum that's then listed" {
+  tab = open_page()
+  drag(tab, [(800, 500), (850, 500)])
+  pulled = tab.texts(css(".yours")).join(", ")
+  tab.click("Undo")
+  expect tab.texts(css(".yours")) == ["220 Hz", "350 Hz", "350 Hz"]
+  tab.click("Redo")
+  hold(tab, [(200, 500), (400, 500)])
+  expect tab.texts(css(".yours")).join(", ") != pulled
+  tab.press("escape")
+  expect tab.texts(css(".yours")).join(", ") == pulled
+  expect strikes() == [pulled, "220 Hz, 350 Hz, 350 Hz", pulled, pulled]
+}
+
 test "choosing another mystery stops the last one's recital" {
   tab = open_page()
   tab.click("Mystery VIII")

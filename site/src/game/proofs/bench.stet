@@ -1,0 +1,69 @@
+// The rules that span several calls. Each is written like a test, and is proved for every bench.
+part of bench
+
+// However far a tug has gone, taking it back gives the drum from before it, and loses no step.
+pub fn cancel_takes_back_a_tug(
+  first: Bench,
+  from: Point,
+  touch: Touch,
+  path: [Point],
+) -> ProofOnly<Bool> {
+  claim result
+
+  var bench = first
+  bench.start_tug(from, touch)
+  spec started = bench
+  for place in path {
+    invariant bench.has_steps_of(started)
+
+    bench.move_to(place)
+  }
+
+  bench.cancel()
+  proof_only(identical(bench.drum, first.drum) and bench.has_steps_of(started))
+}
+
+// A gesture that changes the outline is one step to undo, and any other gesture is none.
+pub fn undo_takes_back_a_gesture(first: Bench) -> ProofOnly<Bool> {
+  claim result
+
+  var bench = first
+  bench.finish()
+  if bench.drum.outline == first.settled.outline {
+    return proof_only(identical(bench.history, first.history))
+  }
+
+  spec is_latest_step = bench.can_undo() and not bench.can_redo()
+  bench.undo()
+  proof_only(is_latest_step and identical(bench.drum, first.settled))
+}
+
+pub fn undo_takes_back_a_reshaping(first: Bench, outline: Outline) -> ProofOnly<Bool> {
+  claim result
+
+  var bench = first
+  bench.reshape(outline)
+  spec has_changed = bench.drum.outline != first.drum.outline
+  bench.undo()
+  proof_only(if has_changed { identical(bench.drum, first.drum) })
+}
+
+pub fn redo_takes_back_an_undo(first: Bench) -> ProofOnly<Bool> {
+  require first.is_idle() and first.can_undo()
+  claim result
+
+  var bench = first
+  bench.undo()
+  bench.redo()
+  proof_only(identical(bench.drum, first.drum) and bench.has_steps_of(first))
+}
+
+pub fn undo_takes_back_a_redo(first: Bench) -> ProofOnly<Bool> {
+  require first.can_redo()
+  claim result
+
+  var bench = first
+  bench.redo()
+  bench.undo()
+  proof_only(identical(bench.drum, first.settled) and bench.has_steps_of(first))
+}
