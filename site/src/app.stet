@@ -21,6 +21,10 @@ const config = site.Config { wasm: ["site/src/algebra/subspace"] }
 
 with Speaker = WebAudioSpeaker {}
 
+// No handler can play a note that isn't scored, since every note goes through one proved function.
+claim never uses Speaker.strike except [player.sound_chord]
+claim never uses Speaker.hum except [player.sound_chord]
+
 type Shortcut = undo | redo | let_go
 
 live commands = [

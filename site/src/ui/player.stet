@@ -1,6 +1,7 @@
 // Decides what's heard, and when.
 import ../drum/point { Point }
-import ../game/voice { Singer }
+import ../game/score { Reading }
+import ../game/voice { Note, Singer }
 import ./session
 import ./speaker { Speaker }
 
@@ -59,15 +60,27 @@ fn alone(singer: Singer, tone: Int) -> Sound {
   Sound { singer, tone, strengths: voice.one_tone(@tone_count, tone) }
 }
 
+spec fn are_scored(notes: [Note], readings: [Reading], singer: Singer) -> Bool {
+  notes.map(note => note.pitch)
+    == readings.map(reading => if singer == :yours { reading.pitch } else { reading.wanted })
+}
+
+// The speaker gets exactly the pitches that are being scored at that moment.
+pub fn sound_chord(sound: Sound, is_held: Bool = false) {
+  claim before Speaker.strike(notes) { are_scored(notes, session.readings, sound.singer) }
+  claim before Speaker.hum(notes) { are_scored(notes, session.readings, sound.singer) }
+
+  if @is_muted { return }
+  chord = voice.chord(session.readings, sound.singer, sound.strengths)
+  if is_held { Speaker.hum(chord) } else { Speaker.strike(chord) }
+}
+
 action play(sounds: List<Sound>) {
   restart if running
 
   for sound in sounds {
     @sounding = sound
-    if not @is_muted {
-      Speaker.strike(voice.chord(session.readings, sound.singer, sound.strengths))
-    }
-
+    sound_chord(sound)
     await sleep(if sound.tone is none { chord_time } else { tone_time })
   }
 
@@ -89,7 +102,7 @@ task follow_drum {
     Speaker.hush()
   } else if not @is_being_shaped {
     play([together(:yours)])
-  } else if not @is_muted {
-    Speaker.hum(voice.chord(session.readings, :yours, voice.even_strike(@tone_count)))
+  } else {
+    sound_chord(together(:yours), is_held: true)
   }
 }

@@ -1,6 +1,5 @@
 import test_tabs { css, wait }
 import ../drum/pitch
-import ../game/voice { Note }
 import ./hands { drag, hold, open_page }
 
 type SilentSpeaker {}
