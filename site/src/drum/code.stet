@@ -8,10 +8,9 @@ import ./point { Point }
 pub fn encode(outline: Outline) -> Text {
   var bytes = List<u8>()
   bytes.put_be16(u16(outline.points.size))
-  for point in outline.points {
-    for coordinate in [point.x, point.y] {
-      bytes.put_be16(u16((coordinate * steps_per_unit).to_int() else panic("it's on the board")))
-    }
+  for corner in outline.corners() {
+    bytes.put_be16(corner.x)
+    bytes.put_be16(corner.y)
   }
 
   codec.base64_url(bytes)

@@ -4,6 +4,9 @@ expect Drum.of(bow_tie()) fails :crossed
 expect Drum.of(polygon([])) fails :too_small
 expect Drum.of(polygon([(100, 100), (900, 900)])) fails :too_small
 
+// This doubles back on itself, but all three of its edges are neighbors.
+expect Drum.of(polygon([(100, 100), (900, 900), (500, 500)])) fails :too_small
+
 test "a drum needs forty knots" {
   expect Drum.of(rectangle(100, 100, 14 * 25, 4 * 25)) fails :too_small
   expect Drum.of(rectangle(100, 100, 11 * 25, 5 * 25)).modes.size == 6

@@ -1,5 +1,6 @@
 // The closed line that a drum's rim follows.
 import math { pi, tau }
+import ./edges { Corner, Edge, share_a_point }
 import ./point { Point }
 
 pub const board_size = 1000.0
@@ -89,29 +90,66 @@ pub fn Outline.outward(self, index: Int) -> Point {
   Point.at_angle(along.y.atan2(along.x) - quarter_turn)
 }
 
+// Its points, counted in whole quarters.
+pub fn Outline.corners(self) -> List<Corner> {
+  @points.map(point => Corner { x: in_steps(point.x), y: in_steps(point.y) })
+}
+
+fn in_steps(coordinate: F64) -> u16 {
+  u16((coordinate * steps_per_unit).to_int() else panic("it's on the board"))
+}
+
 // Whether the line crosses or touches itself.
 pub fn Outline.meets_itself(self) -> Bool {
-  count = @points.size
+  claim result == not is_simple(@corners())
+
+  has_meeting(@corners())
+}
+
+// No two edges have a point in common, unless one comes just after the other.
+spec fn is_simple(corners: [Corner]) -> Bool {
+  every later in 0..corners.size {
+    every earlier in 0..later { are_clear(corners, earlier, later) }
+  }
+}
+
+spec fn are_clear(corners: [Corner], a: Int, b: Int) -> Bool {
+  require 0 <= a < b < corners.size
+
+  next(corners, a) == b
+    or next(corners, b) == a
+    or not share_a_point(edge_from(corners, a), edge_from(corners, b))
+}
+
+spec fn next(corners: [Corner], index: Int) -> Int {
+  if index + 1 == corners.size { 0 } else { index + 1 }
+}
+
+spec fn edge_from(corners: [Corner], index: Int) -> Edge {
+  require 0 <= index < corners.size
+
+  Edge { from: corners[index], to: corners[next(corners, index)] }
+}
+
+fn has_meeting(corners: [Corner]) -> Bool {
+  claim result == not is_simple(corners)
+
+  count = corners.size
+  sides = List.filled_by(count, i => Edge { from: corners[i], to: corners[(i + 1) % count] })
+  prove every i in 0..count { sides[i] == edge_from(corners, i) }
   for later in 2..count {
-    (from, to) = (@points[later], @at(later + 1))
+    invariant every b in 0..min(later, count) {
+      every a in 0..b { are_clear(corners, a, b) }
+    }
 
     // The last edge is a neighbor of the first, so those two share a point by right.
     first = if later == count - 1 { 1 } else { 0 }
     for earlier in first..later - 1 {
-      if edges_meet(@points[earlier], @points[earlier + 1], from, to) { return true }
+      invariant every a in 0..earlier { are_clear(corners, a, later) }
+
+      if sides[earlier].meets(sides[later]) { return true }
     }
   }
 
   false
-}
-
-fn edges_meet(a: Point, b: Point, c: Point, d: Point) -> Bool {
-  ranges_overlap(a.x, b.x, c.x, d.x)
-    and ranges_overlap(a.y, b.y, c.y, d.y)
-    and (b - a).cross(c - a) * (b - a).cross(d - a) <= 0.0
-    and (d - c).cross(a - c) * (d - c).cross(b - c) <= 0.0
-}
-
-fn ranges_overlap(a: F64, b: F64, c: F64, d: F64) -> Bool {
-  max(a, b) >= min(c, d) and max(c, d) >= min(a, b)
 }

@@ -32,3 +32,40 @@ test "a crossing is found wherever the outline starts" {
   start = each(0..4)
   expect Outline.through(List.filled_by(4, i => bow_tie().at(start + i))).meets_itself()
 }
+
+test "every coordinate on the board is a whole number of quarters" {
+  for steps in 200..=3800 {
+    outline = Outline.through([Point(F64(steps) / 4.0 + 0.1, F64(4000 - steps) / 4.0 - 0.1)])
+    expect outline.corners() == [Corner { x: u16(steps), y: u16(4000 - steps) }]
+  }
+}
+
+// One of nine places, in three rows of three.
+type Peg = Int where 0 <= it < 9
+
+// Walks once round. Edges between pegs can only meet at a whole 120th of the way along.
+fn passes_a_place_twice(pegs: [Peg]) -> Bool {
+  var passed = Set<(Int, Int)>()
+  for i, from in pegs {
+    to = pegs[(i + 1) % pegs.size]
+    for step in 0..120 {
+      passed.add((from % 3 * (120 - step) + to % 3 * step, from / 3 * (120 - step) + to / 3 * step))
+    }
+  }
+
+  passed.size < 120 * pegs.size
+}
+
+test "a line round four pegs meets itself just when a walk along it passes a place twice" {
+  set_time_limit(120s)
+  for number in 0..9.pow(4) {
+    pegs = List.filled_by(4, i => Peg(number / 9.pow(i) % 9))
+    is_tangled = passes_a_place_twice(pegs)
+    for gap in [0.25, 450.0] {
+      outline = Outline.through(
+        pegs.map(peg => Point(950.0, 950.0) - Point(F64(peg % 3), F64(peg / 3)) * gap)
+      )
+      if outline.points.size == 4 { expect outline.meets_itself() == is_tangled }
+    }
+  }
+}
