@@ -1,3 +1,6 @@
+import math { pi }
+import random { Rng }
+import ./edges { Corner, Edge }
 import ./shapes { polygon, rectangle }
 
 test "the nodes inside an outline are knots, and those on it aren't" {
@@ -21,4 +24,128 @@ test "a slit that's narrower than the grid still cuts the threads that it crosse
   skin = Skin.inside(slit)
   expect skin.knots.size == 6
   expect skin.threads.filter(thread => thread.to == thread.from + 1) == [Thread { from: 4, to: 5 }]
+}
+
+test "a rim that only touches a thread cuts it from below, and not from above" {
+  from_above = polygon([(100, 100), (137, 125), (175, 100), (175, 150), (100, 150)])
+  from_below = polygon([(100, 150), (137, 125), (175, 150), (175, 100), (100, 100)])
+  expect Skin.inside(from_above).threads == [Thread { from: 0, to: 1 }]
+  expect Skin.inside(from_below).threads == []
+}
+
+// What follows is a slow model of the net. It looks out from one node at a time, where the code
+// counts crossings along whole lines. Its unit is a twentieth, so a rim is 4 thick.
+const cell = 500
+const directions: List<(Int, Int)> = [(1, 0), (0, 1), (-1, 0), (0, -1)]
+
+fn rim_of(outline: Outline) -> List<Edge> {
+  corners = outline.corners().map(corner => Corner { x: 5 * corner.x, y: 5 * corner.y })
+  List.filled_by(corners.size, i => Edge { from: corners[i], to: corners[(i + 1) % corners.size] })
+}
+
+// How far it is from a node to the rim in one direction, or none if that's more than a cell.
+fn distance_to(rim: [Edge], node: Node, direction: (Int, Int)) -> F64? {
+  (right, down) = direction
+  from = Corner { x: u16(node.column * cell), y: u16(node.row * cell) }
+  to = Corner { x: u16((node.column + right) * cell), y: u16((node.row + down) * cell) }
+  var nearest: F64? = none
+  for edge in rim {
+    goes_beyond = if down == 0 {
+      max(edge.from.y, edge.to.y) > from.y
+    } else {
+      max(edge.from.x, edge.to.x) > from.x
+    }
+
+    if not goes_beyond or not edge.meets(Edge { from, to }) { continue }
+
+    along = as_point(edge.to) - as_point(edge.from)
+    distance =
+      along.cross(as_point(edge.from) - as_point(from)) / along.cross(Point(F64(right), F64(down)))
+    nearest = min(distance, nearest else distance)
+  }
+
+  nearest
+}
+
+fn as_point(corner: Corner) -> Point { Point(F64(corner.x), F64(corner.y)) }
+
+// Someone who stands inside and watches the rim go by turns all the way round. They stand just off
+// the node, in case the rim has a corner there.
+fn surrounds(outline: Outline, node: Node) -> Bool {
+  place = node.position() + Point(0.1, 1e-6)
+  var turned = 0.0
+  for i, point in outline.points {
+    (from, to) = (point - place, outline.at(i + 1) - place)
+    turned += from.cross(to).atan2(from.dot(to))
+  }
+
+  turned.abs() > pi
+}
+
+fn expect_knots_of_model(outline: Outline, knots: [Knot]) {
+  (rim, (low, high)) = (rim_of(outline), outline.bounds())
+  nodes = Set.of(knots.map(knot => knot.node))
+  expected = grid.nodes().filter(node => {
+    place = node.position()
+    if not (low.x <= place.x <= high.x and low.y <= place.y <= high.y) { return false }
+
+    // Rounding decides for a node that's exactly a rim's thickness away.
+    distances = directions.filter_map(direction => distance_to(rim, node, direction))
+    surrounds(outline, node)
+      and distances.all(distance => distance > 4.0 or (distance == 4.0 and nodes.has(node)))
+  })
+
+  expect knots.map(knot => knot.node) == expected
+}
+
+fn expect_net_of_model(outline: Outline) {
+  (skin, rim) = (Skin.inside(outline), rim_of(outline))
+  expect_knots_of_model(outline, skin.knots)
+
+  var threads = List<(Int, Int)>()
+  for from, knot in skin.knots {
+    var stiffness = 0.0
+    for direction in directions {
+      distance = distance_to(rim, knot.node, direction)
+      stiffness += F64(cell) / (distance else F64(cell))
+      neighbor = Node { column: knot.node.column + direction.0, row: knot.node.row + direction.1 }
+      to = skin.knots.find_where(other => other.node == neighbor) else continue
+      if distance is none and from < to { threads.push((from, to)) }
+    }
+
+    expect knot.stiffness().is_near(stiffness, 1e-6)
+  }
+
+  expect skin.threads.map(thread => (Int(thread.from), Int(thread.to))).sorted() == threads.sorted()
+}
+
+// This is mostly on a line of the grid, or just off one.
+fn awkward_coordinate(edit rng: Rng, cells: Int) -> F64 {
+  offsets = [0.0, 0.0, 0.25, -0.25, 25.0 * rng.float()]
+  25.0 * F64(rng.below(cells + 1)) + offsets[rng.below(offsets.size)]
+}
+
+// This has slits, spikes and overhangs, and doesn't meet itself.
+fn jagged_outline(seed: u64) -> Outline {
+  var rng = random.new(seed), points = List<Point>()
+  cells = 2 + rng.below(8)
+  start = Node { column: 2 + rng.below(37 - cells), row: 2 + rng.below(37 - cells) }.position()
+  for _ in 0..60 {
+    at = rng.below(points.size + 1)
+    points.insert(
+      at,
+      start + Point(awkward_coordinate(edit rng, cells), awkward_coordinate(edit rng, cells)),
+    )
+    if Outline.through(points).meets_itself() { points.remove(at) }
+  }
+
+  Outline.through(points)
+}
+
+test "a jagged outline has the model's knots, threads and stiffnesses" (seed: u64) {
+  expect_net_of_model(jagged_outline(seed))
+}
+
+test "an outline that fills the board has the model's net" {
+  expect_net_of_model(each(rectangle(50, 50, 900, 900), Outline.circle(450.0)))
 }
