@@ -17,7 +17,24 @@ pub type Knot { pub readonly node: Node, across: Room, down: Room }
 pub type Skin { pub readonly knots: List<Knot>, pub readonly threads: List<Thread> }
   claim is_net(@knots.size, @threads)
 
+spec fn joins_just_neighbors(knots: [Knot], threads: [Thread]) -> Bool {
+  every from, knot in knots {
+    every to, next in knots { threads.has(Thread { from, to }) == knot.leads_to(next) }
+  }
+}
+
+spec fn go_row_by_row(knots: [Knot]) -> Bool {
+  every later in 0..knots.size {
+    every earlier in 0..later {
+      knots[later].node.index() - knots[earlier].node.index() >= later - earlier
+    }
+  }
+}
+
 pub fn Skin.inside(outline: Outline) -> Skin {
+  // No thread is missing, which would part a patch, and none is added, which could join two.
+  claim joins_just_neighbors(result.knots, result.threads)
+
   knots = knots_inside(outline)
   threads = threads_between(knots)
   Skin { knots, threads }
@@ -46,22 +63,45 @@ pub fn Skin.without_scraps(self) -> Skin {
 }
 
 fn knots_inside(outline: Outline) -> List<Knot> {
+  claim go_row_by_row(result)
+
   rows = crossings_by_row(outline.points)
   columns = crossings_by_row(outline.points.map(point => Point(point.y, point.x)))
-  grid.nodes().filter_map(node => {
-    across = try room_at(node.position().x, rows[node.row])
-    down = try room_at(node.position().y, columns[node.column])
-    Knot { node, across, down }
-  })
+  var knots = List<Knot>()
+  for index, node in grid.nodes() {
+    invariant go_row_by_row(knots)
+    invariant every i, knot in knots { index - knot.node.index() >= knots.size - i }
+
+    across = room_at(node.position().x, rows[node.row]) else continue
+    down = room_at(node.position().y, columns[node.column]) else continue
+    knots.push(Knot { node, across, down })
+  }
+
+  knots
+}
+
+// The threads are just those that the search has passed by the time it comes to `from` and `to`.
+spec fn has_threads_before(knots: [Knot], threads: [Thread], from: Int, to: Int) -> Bool {
+  is_net(knots.size, threads) and every a, knot in knots {
+    every b, next in knots {
+      threads.has(Thread { from: a, to: b })
+        == (knot.leads_to(next) and (b < to or (b == to and a < from)))
+    }
+  }
 }
 
 fn threads_between(knots: [Knot]) -> List<Thread> {
-  claim is_net(knots.size, result)
+  proved require go_row_by_row(knots)
+  claim is_net(knots.size, result) and joins_just_neighbors(knots, result)
 
   var threads = List<Thread>()
   for to, knot in knots {
+    invariant has_threads_before(knots, threads, 0, to)
+
     // Knots go row by row, so the one above this is at most a row's length back.
     for from in max(to - grid.lines, 0)..to {
+      invariant has_threads_before(knots, threads, from, to)
+
       if knots[from].leads_to(knot) { threads.push(Thread { from, to }) }
     }
   }
