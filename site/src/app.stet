@@ -17,7 +17,7 @@ import ./ui/toolbox { SizeSlider, Toolbox }
 import ./ui/unveiling { Unveiling }
 
 // The tones are worked out at every move of a drag, so that part runs as Wasm.
-const config = site.Config { wasm: ["site/src/algebra/subspace"] }
+const config = site.Config { wasm: ["site/src/algebra/subspace", "site/src/algebra/inertia"] }
 
 with Speaker = WebAudioSpeaker {}
 

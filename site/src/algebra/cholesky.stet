@@ -40,7 +40,7 @@ fn factored(row: Row, above: [Row]) -> Row {
   Row { first: row.first, entries }
 }
 
-fn Row.diagonal(self) -> F64 { @entries[@entries.size - 1] }
+pub fn Row.diagonal(self) -> F64 { @entries[@entries.size - 1] }
 
 // Returns the vector that the matrix turns into `target`.
 pub fn Factor.solve(self, target: [F64]) -> List<F64> {

@@ -1,7 +1,6 @@
 import math { pi }
-import random { Rng }
 import ./edges { Corner, Edge }
-import ./shapes { polygon, rectangle }
+import ./shapes { jagged_outline, polygon, rectangle }
 
 test "the nodes inside an outline are knots, and those on it aren't" {
   skin = Skin.inside(rectangle(100, 200, 100, 75))
@@ -119,31 +118,8 @@ fn expect_net_of_model(outline: Outline) {
   expect skin.threads.map(thread => (Int(thread.from), Int(thread.to))).sorted() == threads.sorted()
 }
 
-// This is mostly on a line of the grid, or just off one.
-fn awkward_coordinate(edit rng: Rng, cells: Int) -> F64 {
-  offsets = [0.0, 0.0, 0.25, -0.25, 25.0 * rng.float()]
-  25.0 * F64(rng.below(cells + 1)) + offsets[rng.below(offsets.size)]
-}
-
-// This has slits, spikes and overhangs, and doesn't meet itself.
-fn jagged_outline(seed: u64) -> Outline {
-  var rng = random.new(seed), points = List<Point>()
-  cells = 2 + rng.below(8)
-  start = Node { column: 2 + rng.below(37 - cells), row: 2 + rng.below(37 - cells) }.position()
-  for _ in 0..60 {
-    at = rng.below(points.size + 1)
-    points.insert(
-      at,
-      start + Point(awkward_coordinate(edit rng, cells), awkward_coordinate(edit rng, cells)),
-    )
-    if Outline.through(points).meets_itself() { points.remove(at) }
-  }
-
-  Outline.through(points)
-}
-
 test "a jagged outline has the model's knots, threads and stiffnesses" (seed: u64) {
-  expect_net_of_model(jagged_outline(seed))
+  expect_net_of_model(jagged_outline(seed, 2 + Int(seed % 8)))
 }
 
 test "an outline that fills the board has the model's net" {

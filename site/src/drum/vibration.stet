@@ -1,5 +1,6 @@
 // Works out the lowest ways in which a skin can vibrate. Every tone on the page comes from here.
 import ../algebra/cholesky { Row }
+import ../algebra/inertia
 import ../algebra/subspace
 import ./pitch
 import ./skin { Skin }
@@ -18,10 +19,27 @@ pub data Mode { pitch: Int, surface: Surface }
 pub fn modes_of(skin: Skin) -> List<Mode> {
   claim result.size == mode_count
 
-  subspace.smallest_eigenpairs(stiffness_matrix(skin), mode_count).map(pair => Mode {
+  matrix = stiffness_matrix(skin)
+  estimate = subspace.smallest_eigenpairs(matrix, mode_count)
+  var modes = estimate.pairs.map(pair => Mode {
     pitch: pitch.nearest_to(hertz_per_wavenumber * pair.value.sqrt()),
     surface: surface_of(skin, pair.vector),
   })
+
+  // An estimate can only be too high, and then there are too many tones under it.
+  if not estimate.is_sure {
+    for rank, edit mode in modes {
+      while tones_under(mode.pitch, matrix) > rank { mode.pitch -= 1 }
+    }
+  }
+
+  modes
+}
+
+// How many of the skin's tones would be rounded to a lower pitch than this.
+fn tones_under(cents: Int, matrix: [Row]) -> Int {
+  wavenumber = pitch.hertz(cents) * pitch.ratio(-0.5) / hertz_per_wavenumber
+  inertia.count_under(matrix, wavenumber * wavenumber)
 }
 
 // Multiplying the knots' heights by this gives the force that pulls each one back.

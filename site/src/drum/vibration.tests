@@ -1,7 +1,10 @@
 import math { pi }
+import ../algebra/dense
+import ../game/mysteries { Mystery }
+import ./drum { Drum }
 import ./outline { Outline }
 import ./point { Point }
-import ./shapes { rectangle }
+import ./shapes { comb, flower, hotel, jagged_outline, rectangle }
 
 fn pitches(outline: Outline) -> List<Int> { modes_of(Skin.inside(outline)).map(mode => mode.pitch) }
 
@@ -48,4 +51,50 @@ test "a rectangle's second mode is one whole wave along its length" {
   expect surface.height_at(Point(400.0, 300.0)).is_near(0.0, 0.001)
   expect surface.height_at(Point(550.0, 200.0)).is_near(-0.707, 0.001)
   expect surface.height_at(Point(800.0, 300.0)) == 0.0
+}
+
+// The six lowest tones of the drum's net, found the slow way and not rounded.
+fn true_pitches(drum: Drum) -> List<F64> {
+  skin = Skin.inside(drum.outline).without_scraps()
+  var matrix = skin.knots.map(_ => List.filled(skin.knots.size, 0.0))
+  for i, knot in skin.knots { matrix[i][i] = knot.stiffness() }
+  for thread in skin.threads {
+    matrix[thread.from][thread.to] = -1.0
+    matrix[thread.to][thread.from] = -1.0
+  }
+
+  dense.smallest_eigenvalues(matrix, 6)
+    .map(value => 6900.0 + 1200.0 * (hertz_per_wavenumber * value.sqrt() / 440.0).log2())
+}
+
+// Rounding accounts for half a cent, and the solver's tolerance for a fiftieth.
+fn expect_true_pitches(drum: Drum) {
+  for i, exact in true_pitches(drum) { expect F64(drum.modes[i].pitch).is_near(exact, 0.52) }
+}
+
+test "every mystery has its net's true tones" {
+  set_time_limit(120s)
+  expect_true_pitches(Mystery.all[each(0..8)].drum())
+}
+
+test "a flower of twelve petals and a comb have their true tones, though those lie close" {
+  set_time_limit(120s)
+  expect_true_pitches(Drum.of(each(flower(12), comb(50, List.filled(17, 290)))))
+}
+
+test "one room's lower tone isn't lost among those of 127 others" {
+  set_time_limit(120s)
+  expect_true_pitches(Drum.of(each(hotel(7, 1), hotel(62, 1), hotel(116, 3))))
+}
+
+test "any comb has its true tones" (extra_lengths: [u8; 17], length: u8) {
+  set_time_limit(120s)
+  expect_true_pitches(
+    Drum.of(comb(50, extra_lengths.map(extra => 70 + Int(length) / 2 + extra % 4)))
+  )
+}
+
+test "a jagged drum has its true tones" (seed: u64) {
+  set_time_limit(120s)
+  expect_true_pitches(Drum.of(jagged_outline(seed, 14)) catch _ { return })
 }

@@ -1,4 +1,5 @@
 import test_tabs { css }
+import ../drum/shapes { hotel }
 import ./hands { drag, extent, open_page }
 
 with test_tabs
@@ -44,4 +45,9 @@ test "a damaged link says so, and the shelf can be played instead" {
   tab = open_page("/?drum=AAAA")
   expect tab.has_text(css(".toast"), "couldn't be read")
   expect tab.texts(css(".mystery h2")) == ["Mystery I"]
+}
+
+test "a friend's drum of many rooms has its lowest tone listed" {
+  tab = open_page("/?drum={code.encode(hotel(7, 1))}")
+  expect tab.texts(css(".wanted")) == ["1993 Hz", "2000 Hz", "2000 Hz", "2000 Hz", "2000 Hz"]
 }
