@@ -70,6 +70,14 @@ test "undoing, redoing and taking back a drag each ring the drum that's then lis
   expect strikes() == [pulled, "220 Hz, 350 Hz, 350 Hz", pulled, pulled]
 }
 
+test "taking hold of the rim stops a recital, which would cut off the hum" {
+  tab = open_page()
+  tab.click("Hear the mystery")
+  hold(tab, [(800, 500), (900, 500)])
+  wait(3s)
+  expect strikes() == ["196 Hz, 293 Hz, 327 Hz"]
+}
+
 test "choosing another mystery stops the last one's recital" {
   tab = open_page()
   tab.click("Mystery VIII")

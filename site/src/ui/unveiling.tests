@@ -1,4 +1,7 @@
 import test_tabs { css, role }
+import ../drum/code
+import ../drum/shaping
+import ../game/mysteries { Mystery }
 import ./hands { drag, extent, hold, match_the_egg, open_page }
 
 with test_tabs
@@ -26,6 +29,38 @@ test "a match isn't won until the rim is let go" {
   expect tab.texts(css(".tally")) == ["3 of 3 in tune"] and tab.count(role(:dialog)) == 0
   tab.pointer_up()
   expect tab.count(role(:dialog)) == 1
+}
+
+test "a match that's taken back isn't won" {
+  tab = open_page()
+  tab.click("Draw")
+  drag(tab, [(150, 200), (790, 200), (790, 770), (150, 770)])
+  hold(tab, [(790, 485), (850, 485)])
+  expect tab.texts(css(".tally")) == ["3 of 3 in tune"]
+  tab.press(each("escape", "ctrl+z"))
+  tab.pointer_up()
+  expect tab.count(role(:dialog)) == 0 and tab.texts(css(".mystery h2")) == ["Mystery I"]
+}
+
+// For each tone in turn, a point of a mystery's own rim, and a tug there that puts just that one
+// out.
+const near_misses: List<(Mystery, Int, F64)> = [
+  (:gourd, 16, -40.0), (:gourd, 44, -40.0), (:fish, 28, 25.0),
+  (:fish, 56, -40.0), (:fish, 4, 40.0), (:fish, 16, 40.0),
+]
+
+test "a mystery isn't won while any one of its tones is out" {
+  set_time_limit(120s)
+  tab = open_page()
+  for tone, (mystery, held, length) in near_misses {
+    hidden = mystery.outline()
+    drum = code.encode(shaping.tugged(hidden, held, :finger, hidden.outward(held) * length))
+    saved = `{"solved":[],"drums":{"NAME":"DRUM"},"latest":"NAME"}`
+    tab.store(:local, "progress", saved.replace("NAME", mystery.name).replace("DRUM", drum))
+    tab.reload()
+    expect tab.texts(css(".tones li:not(.in-tune) small")) == ["{tone + 1}"]
+    expect tab.count(role(:dialog)) == 0 and tab.count(css(".board .glazed")) == 0
+  }
 }
 
 test "the glaze comes and goes with the match, and the dialog comes back only if it's asked for" {
