@@ -136,7 +136,6 @@ fn has_meeting(corners: [Corner]) -> Bool {
 
   count = corners.size
   sides = List.filled_by(count, i => Edge { from: corners[i], to: corners[(i + 1) % count] })
-  prove every i in 0..count { sides[i] == edge_from(corners, i) }
   for later in 2..count {
     invariant every b in 0..min(later, count) {
       every a in 0..b { are_clear(corners, a, b) }

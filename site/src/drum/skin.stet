@@ -69,7 +69,6 @@ fn knots_inside(outline: Outline) -> List<Knot> {
   columns = crossings_by_row(outline.points.map(point => Point(point.y, point.x)))
   var knots = List<Knot>()
   for index, node in grid.nodes() {
-    invariant go_row_by_row(knots)
     invariant every i, knot in knots { index - knot.node.index() >= knots.size - i }
 
     across = room_at(node.position().x, rows[node.row]) else continue
@@ -96,8 +95,6 @@ fn threads_between(knots: [Knot]) -> List<Thread> {
 
   var threads = List<Thread>()
   for to, knot in knots {
-    invariant has_threads_before(knots, threads, 0, to)
-
     // Knots go row by row, so the one above this is at most a row's length back.
     for from in max(to - grid.lines, 0)..to {
       invariant has_threads_before(knots, threads, from, to)

@@ -10,6 +10,7 @@ proof fn test_is_exact(a: Edge, b: Edge) {
   prove every shares: Shares {
     if meet_at(a, b, shares) { passes_test(a, b) }
   } by {
+    // The same argument is made for each edge.
     meeting_reaches(a, b, shares)
     meeting_reaches(b, a, swapped(shares))
   }
@@ -52,7 +53,6 @@ proof fn slanting_edges_meet(a: Edge, b: Edge) {
   claim share_a_point(a, b)
 
   spec whole = a.side_of(b.to) - a.side_of(b.from)
-  prove whole == b.side_of(a.from) - b.side_of(a.to)
   if whole > 0 {
     prove meet_at(a, b, Shares { first: b.side_of(a.from), second: -a.side_of(b.from), whole })
   } else {
@@ -64,13 +64,11 @@ proof fn slanting_edges_meet(a: Edge, b: Edge) {
   }
 }
 
-// They lie along one line and overlap, so an end of one is on the other.
 proof fn edges_in_line_meet(a: Edge, b: Edge) {
   require passes_test(a, b) and a.side_of(b.from) == a.side_of(b.to)
   claim share_a_point(a, b)
 
-  prove b.side_of(a.from) == b.side_of(a.to)
-
+  // They lie along one line and overlap, so an end of one is on the other.
   if spans(a, b.from) {
     end_on_edge_meets(a, b, b.from)
   } else if spans(a, b.to) {
@@ -103,6 +101,8 @@ proof fn end_on_edge_meets(a: Edge, b: Edge, end: Corner) {
   }
 
   spec shares = Shares { first, second: if end == b.from { 0 } else { whole }, whole }
+
+  // That end is the shared point, whichever edge is named first.
   prove meet_at(a, b, shares)
   prove meet_at(b, a, swapped(shares))
 }

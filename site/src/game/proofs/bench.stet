@@ -13,11 +13,7 @@ pub fn cancel_takes_back_a_tug(
   var bench = first
   bench.start_tug(from, touch)
   spec started = bench
-  for place in path {
-    invariant bench.has_steps_of(started)
-
-    bench.move_to(place)
-  }
+  for place in path { bench.move_to(place) }
 
   bench.cancel()
   proof_only(identical(bench.drum, first.drum) and bench.has_steps_of(started))
