@@ -52,6 +52,19 @@ test "a figure of eight keeps its crossing" {
   expect Drum.of(from_stroke(stroke)) fails :crossed
 }
 
+test "a figure of eight is refused, though it's begun on its small loop and stops just short" {
+  eight = polygon([(850, 510), (850, 600), (100, 200), (100, 800), (850, 400), (850, 490)])
+  expect Drum.of(from_stroke(eight.points)) fails :crossed
+}
+
+test "a chamber is kept, though the stroke's ends are further apart than its neck is wide" {
+  flask = polygon([
+    (900, 460), (900, 380), (700, 380), (700, 470), (600, 470), (600, 200), (100, 200),
+    (100, 800), (600, 800), (600, 530), (700, 530), (700, 620), (900, 620), (900, 540),
+  ])
+  expect Drum.of(from_stroke(flask.points)).has_skin_at(Point(800.0, 500.0))
+}
+
 test "any scribble gives a drum or a refusal" (places: List<(u8, u8)>) {
   stroke = places.map(((x, y)) => Point(F64(x), F64(y)) * 2.0)
   drum = Drum.of(from_stroke(stroke)) catch _ { return }
