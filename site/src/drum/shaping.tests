@@ -65,6 +65,41 @@ test "a chamber is kept, though the stroke's ends are further apart than its nec
   expect Drum.of(from_stroke(flask.points)).has_skin_at(Point(800.0, 500.0))
 }
 
+// Goes round a figure from the point `start`, as a hand does. It runs on by `extra` points, or
+// stops that many short, and has wandered off by `drift` when it ends.
+fn traced(figure: Outline, start: Int, extra: Int, drift: Point) -> List<Point> {
+  count = figure.points.size + extra
+  List.filled_by(count + 1, i => figure.at(start + i) + drift * (F64(i) / F64(count)))
+}
+
+// A body, and a chamber that's `length` long. The neck's two sides cross if its width is negative.
+fn body_and_chamber(neck: Int, length: Int) -> Outline {
+  (top, bottom) = (500 - neck / 2, 500 + neck / 2)
+  smoothed(polygon([
+    (100, 150), (500, 150), (500, 440), (620, top), (680, 400), (680 + length, 400),
+    (680 + length, 600), (680, 600), (620, bottom), (500, 560), (500, 850), (100, 850),
+  ]))
+}
+
+test "a drawing is the figure that was traced, wherever the hand begins and ends" (
+  is_eight: Bool,
+  length: u8,
+  extra: u8,
+  right: i8,
+  down: i8,
+) {
+  set_time_limit(120s)
+  figure = body_and_chamber(if is_eight { -80 } else { 70 }, 100 + Int(length) / 2)
+  drift = Point(F64(right), F64(down)) / 8.0
+  for start in 0..figure.points.size by 7 {
+    drawing = from_stroke(traced(figure, start, Int(extra % 24) - 5, drift))
+    expect drawing.meets_itself() == is_eight
+    for point in figure.points {
+      expect drawing.at(drawing.nearest_to(point)).distance_to(point) < 70.0
+    }
+  }
+}
+
 test "any scribble gives a drum or a refusal" (places: List<(u8, u8)>) {
   stroke = places.map(((x, y)) => Point(F64(x), F64(y)) * 2.0)
   drum = Drum.of(from_stroke(stroke)) catch _ { return }
