@@ -10,6 +10,9 @@ const longest_edge = 24.0
 // A stroke that passes this close to its first point has come back to it.
 const near_start = 90.0
 
+// Where a stroke's two ends are closer than this, there's hardly room for skin between them.
+const seam_width = 40.0
+
 // `reach` is how much of the rim follows a tug, on each side of the point that's held.
 pub table Touch | label: Str | reach: F64 {
   finger        | "Finger"   | 140.0
@@ -79,17 +82,22 @@ pub fn from_stroke(stroke: [Point]) -> Outline {
 }
 
 // A hand often runs on past where it started, which would cross the line. So if the last fifth of a
-// stroke comes back to its start, this cuts it where that fifth is closest to the first.
+// stroke comes back to its start, this cuts it where its two ends are closest along their seam. A
+// close place that's beyond the seam is a neck or a crossing, and is part of the drawing.
 fn without_overshoot(stroke: [Point]) -> [Point] {
   fifth = stroke.size / 5
   last_fifth = stroke.size - fifth
-  if not stroke[last_fifth..].any(point => point.distance_to(stroke[0]) < near_start) {
-    return stroke
-  }
+  (opening, closing) = (stroke[..fifth], stroke[last_fifth..])
+  back =
+    closing.find_last_where(point => point.distance_to(stroke[0]) < near_start) else return stroke
+
+  seam_end = opening.find_where(point => is_off_seam(point, stroke[0], closing)) else fifth
+  before_seam = closing[..back].find_last_where(point => is_off_seam(point, stroke[0], opening))
+  seam_start = last_fifth + (before_seam else 0)
 
   var start = 0, end = stroke.size - 1
-  for i in 0..fifth {
-    for j in last_fifth..stroke.size {
+  for i in 0..seam_end {
+    for j in seam_start..stroke.size {
       if stroke[i].distance_to(stroke[j]) < stroke[start].distance_to(stroke[end]) {
         (start, end) = (i, j)
       }
@@ -98,6 +106,12 @@ fn without_overshoot(stroke: [Point]) -> [Point] {
 
   // Those two points may themselves be just past the crossing.
   stroke[start + 1..end]
+}
+
+// The seam is what's near a stroke's first point, and as far from there as its ends run together.
+fn is_off_seam(point: Point, first: Point, other_end: [Point]) -> Bool {
+  point.distance_to(first) >= near_start
+    and other_end.all(other => point.distance_to(other) >= seam_width)
 }
 
 // Spaces the points evenly, and rounds off the corners a little more with each pass.

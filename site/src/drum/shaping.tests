@@ -65,6 +65,11 @@ test "a chamber is kept, though the stroke's ends are further apart than its nec
   expect Drum.of(from_stroke(flask.points)).has_skin_at(Point(800.0, 500.0))
 }
 
+test "a sharp tip whose sides cross in a sliver is tidied, as crossed ends are" {
+  tip = polygon([(515, 100), (400, 900), (600, 900), (485, 100)])
+  expect Drum.of(from_stroke(tip.points)) succeeds
+}
+
 // Goes round a figure from the point `start`, as a hand does. It runs on by `extra` points, or
 // stops that many short, and has wandered off by `drift` when it ends.
 fn traced(figure: Outline, start: Int, extra: Int, drift: Point) -> List<Point> {
