@@ -94,3 +94,24 @@ test "the slider comes back to the largest size that fits" {
   tab.type("Size", "900")
   expect tab.value("Size") == largest and extent(tab) == [50, 200, 950, 800]
 }
+
+test "Escape takes back a drag of the slider, and the rest of that drag does nothing" {
+  tab = open_page()
+  width = tab.bounding_box("Size").width
+  tab.point_at("Size", 0.3 * width, 8.0)
+  tab.pointer_down()
+  expect extent(tab) != [200, 200, 800, 800]
+  tab.press("escape")
+  tab.point_at("Size", 0.2 * width, 8.0)
+  tab.pointer_up()
+  expect extent(tab) == [200, 200, 800, 800] and tab.is_disabled("Undo")
+  expect tab.value("Size") == "600"
+}
+
+test "a touch on the slider that turns into a scroll leaves the drum as it was" {
+  tab = open_page()
+  tab.finger_down("Size", 40.0, 8.0)
+  expect extent(tab) != [200, 200, 800, 800]
+  tab.cancel_touch()
+  expect extent(tab) == [200, 200, 800, 800] and tab.is_disabled("Undo")
+}
