@@ -116,6 +116,9 @@ pub fn Bench.resize(edit self, span: F64) {
     identical(@settled, old @drum)
   }
 
+  // The rest of a drag that has been taken back does nothing.
+  claim if old @is_idle() { identical(self, old self) }
+
   if @gesture is not :sizing { @start(:sizing) }
   @propose(shaping.resized(@settled.outline, span))
 }
