@@ -106,21 +106,20 @@ pub fn Bench.move_to(edit self, place: Point) {
   }
 }
 
-// Starts resizing, or goes on with it.
+pub fn Bench.start_resizing(edit self) {
+  claim @gesture is :sizing and identical(@drum, old @drum) and identical(@settled, old @drum)
+
+  @start(:sizing)
+}
+
 pub fn Bench.resize(edit self, span: F64) {
-  claim @gesture is :sizing
+  claim @has_steps_of(old self) and identical(@gesture, old @gesture)
   claim if @refused is not none { identical(@drum, old @drum) }
-  claim if old @gesture is :sizing {
-    @has_steps_of(old self)
-  } else {
-    identical(@settled, old @drum)
-  }
 
   // The rest of a drag that has been taken back does nothing.
   claim if old @is_idle() { identical(self, old self) }
 
-  if @gesture is not :sizing { @start(:sizing) }
-  @propose(shaping.resized(@settled.outline, span))
+  if @gesture is :sizing { @propose(shaping.resized(@settled.outline, span)) }
 }
 
 // Ends the gesture, and keeps what it has made. A refusal stays, so that it can be read.

@@ -63,6 +63,7 @@ type Step =
   | tug(u8, u8, Touch)
   | draw(u8, u8)
   | move(u8, u8)
+  | start_resizing
   | resize(u8)
   | finish
   | cancel
@@ -79,6 +80,7 @@ test "after any steps in any order, undoing everything gives the first drum" (st
       :tug(x, y, touch) => bench.start_tug(place(x, y), touch)
       :draw(x, y) => bench.start_drawing(place(x, y))
       :move(x, y) => bench.move_to(place(x, y))
+      :start_resizing => bench.start_resizing()
       :resize(span) => bench.resize(F64(span))
       :finish => bench.finish()
       :cancel => bench.cancel()
@@ -108,7 +110,11 @@ type Deed = reshape | resize | be_refused | press | escape | undo_midway | redo_
 // Returns whether it should have made a new drum. Each `turn` gives another size.
 fn perform(edit bench: Bench, deed: Deed, turn: Int) -> Bool {
   span = 200.0 + 4.0 * F64(turn)
-  if deed is :resize | :escape | :undo_midway | :redo_midway { bench.resize(span) }
+  if deed is :resize | :escape | :undo_midway | :redo_midway {
+    bench.start_resizing()
+    bench.resize(span)
+  }
+
   if deed is :press { bench.start_tug(Point {}, :palm) }
   match deed {
     :reshape => bench.reshape(Outline.circle(span / 2.0))

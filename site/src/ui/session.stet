@@ -85,10 +85,12 @@ pub fn finish() {
   if @bench.refused is none { @has_pen = false }
 }
 
+pub fn start_resizing() { @bench.start_resizing() }
 pub fn resize(span: F64) { @bench.resize(span) }
 
-pub fn finish_resizing() {
-  if @bench.gesture is :sizing { @bench.finish() }
+pub fn end_resizing(is_interrupted: Bool) {
+  if @bench.gesture is not :sizing { return }
+  if is_interrupted { @bench.cancel() } else { @bench.finish() }
 }
 
 pub fn undo() { @bench.undo() }

@@ -41,6 +41,20 @@ view Bump(width: F64) {
 }
 
 pub view SizeSlider() {
+  // This lasts until the slider is let go, even if the resizing has been taken back.
+  var is_sliding = false
+
+  fn slide(span: Int) {
+    if not @is_sliding { session.start_resizing() }
+    @is_sliding = true
+    session.resize(F64(span))
+  }
+
+  fn release(is_interrupted: Bool = false) {
+    @is_sliding = false
+    session.end_resizing(is_interrupted)
+  }
+
   <label class="size">
     "Size"
     // A slider that's let go where it began sends no change, so the pointer's events end it too.
@@ -49,10 +63,10 @@ pub view SizeSlider() {
       min="200"
       max="900"
       value={session.drum.outline.span().round().to_int_clamped()}
-      on.input={session.resize(F64(value))}
-      on.change={session.finish_resizing()}
-      on.pointerup={session.finish_resizing()}
-      on.pointercancel={session.finish_resizing()}
+      on.input={slide(value)}
+      on.change={release()}
+      on.pointerup={release()}
+      on.pointercancel={release(is_interrupted: true)}
     />
   </label>
 }
