@@ -42,3 +42,22 @@ test "a mystery can still be won if nothing can be saved" {
   tab.click("Keep shaping")
   expect tab.texts(css(".mystery h2")) == ["Mystery I was the Egg"]
 }
+
+test "a tab that was left open doesn't save over what another has made of the same mystery" {
+  set_time_limit(120s)
+  (left_open, other) = (open_page(), open_page())
+  drag(other, [(800, 500), (900, 500)])
+  other.close()
+  drag(left_open, [(200, 500), (100, 500)])
+  left_open.reload()
+  expect extent(left_open) == [100, 200, 900, 800]
+}
+
+test "a saved drum that can't be read isn't written over just by opening the page" {
+  tab = open_page()
+  tab.store(:local, "progress", `{"solved":[],"drums":{"egg":"from-a-later-version"},"latest":""}`)
+  tab.reload()
+  tab.click("Mystery II")
+  tab.click("Mystery I")
+  expect (tab.stored(:local, "progress") else "").contains("from-a-later-version")
+}
