@@ -1,3 +1,4 @@
+import random
 import test_tabs { css, role }
 import ./hands { drag, extent, hold, match_the_egg, open_page }
 
@@ -60,4 +61,27 @@ test "a saved drum that can't be read isn't written over just by opening the pag
   tab.click("Mystery II")
   tab.click("Mystery I")
   expect (tab.stored(:local, "progress") else "").contains("from-a-later-version")
+}
+
+// The model is one width of drum for each mystery, whichever tab it was last changed in.
+test "tabs that take turns at random always work on each mystery's latest drum" {
+  set_time_limit(240s)
+  tabs = [open_page(), open_page()]
+  var rng = random.new(1), showing = [0, 0], right_edges = [800, 800]
+  for _ in 0..24 {
+    turn = rng.below(2)
+    tab = tabs[turn]
+    match rng.below(5) {
+      0 => tab.reload()
+      1 => tab.click(["Mystery I", "Mystery II"][1 - showing[turn]])
+      else => {
+        edit edge = right_edges[showing[turn]]
+        drag(tab, [(edge, 500), (edge + 10, 500)])
+        edge += 10
+      }
+    }
+
+    showing[turn] = if tab.texts(css(".mystery h2")) == ["Mystery I"] { 0 } else { 1 }
+    for i, each_tab in tabs { expect extent(each_tab)[2] == right_edges[showing[i]] }
+  }
 }
