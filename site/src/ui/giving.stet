@@ -16,14 +16,10 @@ pub view GiveButton() {
   if @is_open { <GiftDialog on.close={@is_open = false}/> }
 }
 
-fn link_to_drum() -> Text {
-  here = window.location
-  "{here.origin}{here.pathname}?drum={code.encode(session.drum.outline)}"
-}
-
 view GiftDialog(on.close) {
-  var link = link_to_drum()
+  var page_address = "{window.location.origin}{window.location.pathname}"
   var notice = ""
+  live link = "{@page_address}?drum={code.encode(session.drum.outline)}"
   live is_too_plain = Puzzle.from_friend(session.drum).target.is_matched_by(round_drum())
 
   action copy_link() {

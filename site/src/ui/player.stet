@@ -88,17 +88,18 @@ action play(sounds: List<Sound>) {
 }
 
 live is_being_shaped = session.bench.gesture is :tugging(_, _, _) | :sizing
-var followed_puzzle = ""
+var followed_loads = 0
 
 // A change to the drum cuts off whatever was sounding, so an old outline is never heard. The drum
-// hums while it's being shaped, and rings once when it has its new shape.
+// hums while it's being shaped, and rings once when it has its new shape. One that's only been
+// loaded keeps quiet.
 task follow_drum {
-  restart on session.readings, @is_being_shaped
+  restart on session.readings, @is_being_shaped, session.load_count
 
   play.stop()
   @sounding = none
-  if @followed_puzzle != session.puzzle.name {
-    @followed_puzzle = session.puzzle.name
+  if @followed_loads != session.load_count {
+    @followed_loads = session.load_count
     Speaker.hush()
   } else if not @is_being_shaped {
     play([together(:yours)])

@@ -109,3 +109,12 @@ test "after a match, Hear both strikes the player's drum and then the mystery" {
   [on_finishing, first, second] = strikes() else panic("there are three strikes")
   expect first == on_finishing and second == "196 Hz, 293 Hz, 327 Hz" and first != second
 }
+
+test "a change in one tab doesn't ring in another, until that one is played" {
+  set_time_limit(120s)
+  (first, second) = (open_page(), open_page())
+  drag(first, [(800, 500), (900, 500)])
+  expect second.texts(css(".yours")) == first.texts(css(".yours")) and strikes().size == 1
+  drag(second, [(200, 500), (100, 500)])
+  expect strikes()[1..] == [second.texts(css(".yours")).join(", ")]
+}

@@ -27,4 +27,5 @@ pub fn keep_drum(name: Str, drum: Drum) {
   })
 }
 
+pub fn keep_place(name: Str) { @saved.change(it => it.latest = name) }
 pub fn mark_solved(name: Str) { @saved.change(it => it.solved.push(name)) }

@@ -85,3 +85,41 @@ test "tabs that take turns at random always work on each mystery's latest drum" 
     for i, each_tab in tabs { expect extent(each_tab)[2] == right_edges[showing[i]] }
   }
 }
+
+test "another tab's change can be undone, and it closes a dialog about the old drum's match" {
+  set_time_limit(120s)
+  first = open_page()
+  match_the_egg(first)
+  second = open_page()
+  expect first.count(role(:dialog)) == 1
+  second.click("Reset")
+  second.close()
+  expect first.count(role(:dialog)) == 0 and extent(first) == [200, 200, 800, 800]
+  first.click("Undo")
+  first.reload()
+  expect extent(first) == [150, 200, 840, 770]
+}
+
+test "the page opens on the mystery that was last chosen, though its drum wasn't touched" {
+  tab = open_page()
+  tab.click("Mystery V")
+  tab.reload()
+  expect tab.texts(css(".mystery h2")) == ["Mystery V"]
+}
+
+test "work that couldn't be saved stays on the bench, and is saved once there's room" {
+  set_time_limit(120s)
+  tab = open_page()
+  drag(tab, [(800, 500), (850, 500)])
+  tab.set_storage_full(true)
+  drag(tab, [(850, 500), (900, 500)])
+  tab.click("Mystery II")
+  tab.click("Mystery I")
+  expect extent(tab) == [200, 200, 900, 800]
+
+  tab.set_storage_full(false)
+  tab.click("Mystery II")
+  tab.reload()
+  tab.click("Mystery I")
+  expect extent(tab) == [200, 200, 900, 800]
+}

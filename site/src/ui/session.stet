@@ -14,10 +14,16 @@ import ./progress
 pub var gift: Puzzle? = code.decode(router.query("drum") else "").map(Puzzle.from_friend)
 
 pub var puzzle = @gift else Puzzle.from_shelf(progress.latest_mystery())
-pub var bench = Bench(progress.drum_for(@puzzle.name))
+live saved_drum = progress.drum_for(@puzzle.name)
+pub var bench = Bench(@saved_drum)
 pub var touch = Touch.palm
 pub var has_pen = false
 pub var is_unveiling = false
+
+// How many times a drum has been put on the bench from storage, and not by the player's hand.
+pub var load_count = 1
+
+live is_saved = @bench.settled.outline == @saved_drum.outline
 
 pub live is_solved = progress.is_solved(@puzzle.name)
 pub live drum = @bench.drum
@@ -38,9 +44,19 @@ task report_damaged_link {
 }
 
 task save_drum {
-  restart on @puzzle.name, @bench.settled.outline
+  restart on @bench.settled.outline
 
-  progress.keep_drum(@puzzle.name, @bench.settled)
+  if not @is_saved { progress.keep_drum(@puzzle.name, @bench.settled) }
+}
+
+// Another tab's change comes in as one step, so Undo still leads to the drum that was here.
+task follow_other_tabs {
+  restart on @saved_drum.outline
+
+  if @is_saved { return }
+  close_unveiling()
+  reshape(@saved_drum.outline)
+  @load_count += 1
 }
 
 task notice_first_match {
@@ -60,7 +76,9 @@ pub fn choose(chosen: Puzzle) {
   close_unveiling()
   if chosen.name == @puzzle.name { return }
   @puzzle = chosen
-  @bench = Bench(progress.drum_for(chosen.name))
+  @bench = Bench(@saved_drum)
+  @load_count += 1
+  progress.keep_place(chosen.name)
 }
 
 pub fn use_touch(chosen: Touch) {
