@@ -88,6 +88,7 @@ fn body_and_chamber(neck: Int, length: Int) -> Outline {
 
 test "a drawing is the figure that was traced, wherever the hand begins and ends" (
   is_eight: Bool,
+  first_start: u8,
   length: u8,
   extra: u8,
   right: i8,
@@ -96,7 +97,7 @@ test "a drawing is the figure that was traced, wherever the hand begins and ends
   set_time_limit(120s)
   figure = body_and_chamber(if is_eight { -80 } else { 70 }, 100 + Int(length) / 2)
   drift = Point(F64(right), F64(down)) / 8.0
-  for start in 0..figure.points.size by 7 {
+  for start in Int(first_start % 35)..figure.points.size by 35 {
     drawing = from_stroke(traced(figure, start, Int(extra % 24) - 5, drift))
     expect drawing.meets_itself() == is_eight
     for point in figure.points {
