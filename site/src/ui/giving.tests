@@ -1,5 +1,6 @@
-import test_tabs { css }
-import ../drum/shapes { hotel }
+import test_tabs { BrowserTab, css }
+import ../drum/outline { Outline }
+import ../drum/shapes { flower, hotel, rectangle }
 import ./hands { drag, extent, open_page }
 
 with test_tabs
@@ -50,4 +51,19 @@ test "a damaged link says so, and the shelf can be played instead" {
 test "a friend's drum of many rooms has its lowest tone listed" {
   tab = open_page("/?drum={code.encode(hotel(7, 1))}")
   expect tab.texts(css(".wanted")) == ["1993 Hz", "2000 Hz", "2000 Hz", "2000 Hz", "2000 Hz"]
+}
+
+// Saves the work as it was saved when a gift was known by its pitches.
+fn open_with_old_work(hidden: Outline, name: Str) -> BrowserTab {
+  tab = open_page()
+  saved = `{"solved":["NAME"],"drums":{"NAME":"DRUM"},"latest":"NAME"}`
+  drum = code.encode(rectangle(100, 200, 600, 400))
+  tab.store(:local, "progress", saved.replace("NAME", name).replace("DRUM", drum))
+  tab.visit("/?drum={code.encode(hidden)}")
+  tab
+}
+
+test "work on a gift is kept, though its sixth tone has since been corrected by a cent" {
+  tab = open_with_old_work(flower(12), "gift 8010 8757 8757 8809 8809 8810")
+  expect extent(tab) == [100, 200, 700, 600]
 }
