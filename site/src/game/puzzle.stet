@@ -1,4 +1,5 @@
 // A puzzle is a hidden drum to match, which is either from the shelf or from a friend.
+import ../drum/code
 import ../drum/drum { Drum }
 import ./mysteries { Mystery }
 import ./score { Target }
@@ -33,7 +34,7 @@ pub fn Puzzle.from_shelf(mystery: Mystery) -> Puzzle {
 
 pub fn Puzzle.from_friend(hidden: Drum) -> Puzzle {
   Puzzle {
-    name: "gift {hidden.modes.map(mode => "{mode.pitch}").join(" ")}",
+    name: "gift {code.encode(hidden.outline)}",
     heading: "The gift",
     title: "a friend's drum",
     clue: "Someone shaped this one for you to find.",

@@ -66,4 +66,16 @@ fn open_with_old_work(hidden: Outline, name: Str) -> BrowserTab {
 test "work on a gift is kept, though its sixth tone has since been corrected by a cent" {
   tab = open_with_old_work(flower(12), "gift 8010 8757 8757 8809 8809 8810")
   expect extent(tab) == [100, 200, 700, 600]
+
+  // That match may have been of another gift, so this one stays under its cloth.
+  expect tab.texts(css(".mystery h2")) == ["The gift"]
+}
+
+test "a gift that was matched under its old name stays matched, and new work on it is kept" {
+  set_time_limit(120s)
+  tab = open_with_old_work(flower(12), "gift 8010 8757 8757 8809 8809 8809")
+  drag(tab, [(700, 600), (800, 600)])
+  tab.reload()
+  expect extent(tab) == [100, 200, 800, 600]
+  expect tab.texts(css(".mystery h2")) == ["The gift was a friend's drum"]
 }

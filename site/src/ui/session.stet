@@ -14,7 +14,7 @@ import ./progress
 pub var gift: Puzzle? = code.decode(router.query("drum") else "").map(Puzzle.from_friend)
 
 pub var puzzle = @gift else Puzzle.from_shelf(progress.latest_mystery())
-live saved_drum = progress.drum_for(@puzzle.name)
+live saved_drum = progress.drum_for(@puzzle)
 pub var bench = Bench(@saved_drum)
 pub var touch = Touch.palm
 pub var has_pen = false
@@ -25,7 +25,7 @@ pub var load_count = 1
 
 live is_saved = @bench.settled.outline == @saved_drum.outline
 
-pub live is_solved = progress.is_solved(@puzzle.name)
+pub live is_solved = progress.is_won(@puzzle)
 pub live drum = @bench.drum
 pub live target = @puzzle.target
 pub live readings = @target.readings(@drum)
