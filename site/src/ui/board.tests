@@ -1,4 +1,4 @@
-import test_tabs { css }
+import test_tabs { BrowserTab, css }
 import ./hands { drag, extent, hold, open_page }
 
 with test_tabs
@@ -75,4 +75,20 @@ test "the keys can pull the rim, walk along it, push it, undo and redo" {
   // Four points are 12 degrees, whose sine is 0.208.
   tab.press("right")
   expect tab.attribute(css(".hand"), "cy") == "562.25"
+}
+
+fn press_keys(tab: BrowserTab, presses: [(Str, Int)]) {
+  for (key, times) in presses {
+    for _ in 0..times { tab.press(key) }
+  }
+}
+
+test "a loop can be drawn with the keys alone" {
+  set_time_limit(120s)
+  tab = open_page()
+  tab.press_in("Draw", "enter")
+  tab.focus("The rim")
+  press_keys(tab, [("space", 1), ("right", 8), ("space", 1), ("down", 12), ("space", 1)])
+  press_keys(tab, [("left", 8), ("enter", 1)])
+  expect extent(tab) == [500, 500, 700, 800]
 }

@@ -118,3 +118,14 @@ test "a change in one tab doesn't ring in another, until that one is played" {
   drag(second, [(200, 500), (100, 500)])
   expect strikes()[1..] == [second.texts(css(".yours")).join(", ")]
 }
+
+test "the keys can strike the skin at any spot, as a tap does" {
+  tab = open_page()
+  tab.focus("The rim")
+  tab.press("space")
+  for _ in 0..4 { tab.press("shift+right") }
+  tab.press("shift+up")
+  tab.press("space")
+  drag(tab, [(600, 475)])
+  expect strikes() == ["220 Hz", "220 Hz, 350 Hz, 350 Hz", "220 Hz, 350 Hz, 350 Hz"]
+}
