@@ -92,3 +92,37 @@ test "a loop can be drawn with the keys alone" {
   press_keys(tab, [("left", 8), ("enter", 1)])
   expect extent(tab) == [500, 500, 700, 800]
 }
+
+// Walks from the middle of the board through places that are nodes of the grid.
+fn draw_by_keys(tab: BrowserTab, corners: [(Int, Int)]) {
+  tab.focus("The rim")
+  var last = (500, 500)
+  for (x, y) in corners {
+    press_keys(tab, [
+      (if x > last.0 { "right" } else { "left" }, (x - last.0).abs() / 25),
+      (if y > last.1 { "down" } else { "up" }, (y - last.1).abs() / 25),
+      ("space", 1),
+    ])
+    last = (x, y)
+  }
+
+  tab.press("enter")
+}
+
+const figures: List<List<(Int, Int)>> = [
+  [(500, 400), (650, 650), (325, 625)],
+  [(400, 400), (600, 600), (600, 400), (400, 600)],
+  [(500, 500)],
+]
+
+test "the keys get the same drum or refusal as the mouse, through the same corners" {
+  set_time_limit(180s)
+  corners = figures[each(0..3)]
+  (by_mouse, by_keys) = (open_page(), open_page(browser: "keys"))
+  by_mouse.click("Draw")
+  drag(by_mouse, corners)
+  by_keys.press_in("Draw", "enter")
+  draw_by_keys(by_keys, corners)
+  expect by_keys.texts(css(".yours, .caption")) == by_mouse.texts(css(".yours, .caption"))
+  expect extent(by_keys) == extent(by_mouse)
+}
