@@ -31,13 +31,14 @@ svg {
 }
 
 #board:not(:focus-visible) { outline: none }
-#board:not(:focus-visible) + #board-keys { display: none }
+#board:not(:focus-visible) + #board-keys, #board:not(:focus-visible) .spot { display: none }
 
 .follower { fill: white; stroke: #3b1d10; stroke-width: 1 }
 .hand { fill: white; stroke: #3b1d10; stroke-width: 5 }
+.spot { fill: #3b1d10; fill-opacity: 0.6; stroke: white; stroke-width: 6 }
 
 .drawing { cursor: crosshair }
-.drawing > :global(:not(#board)) { filter: brightness(0.3) }
+.drawing > :global(:not(#board, #board-keys)) { filter: brightness(0.3) }
 
 .stroke, .closing { stroke: var(--ember); stroke-linecap: round; stroke-linejoin: round }
 .stroke { fill: none; stroke-width: 14 }

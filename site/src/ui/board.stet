@@ -31,12 +31,20 @@ pub view Board() {
       on.keydown={input.press_key(event)}
     >
       if session.bench.refused is some(refused) { <RefusedOutline refused={refused}/> }
-      if session.bench.gesture is :drawing(stroke) { <Stroke points={stroke}/> }
+      if session.bench.gesture is :drawing(stroke) {
+        <Stroke points={if input.is_drawing_by_keys { stroke + [input.spot] } else { stroke }}/>
+      }
       if advice.current is some(given) and not session.has_pen { <AdviceArrow advice={given}/> }
       if input.hand is some(place) and not session.has_pen { <Hand place={place}/> }
+      <circle class="spot" cx={input.spot.x} cy={input.spot.y} r="14"/>
     </svg>
     <p id="board-keys">
-      "Left and Right walk round the rim. Up pulls it out, and Down pushes it in."
+      if session.has_pen {
+        "The arrows move the ring. Space puts a corner there, and Enter closes the loop."
+      } else {
+        "Left and Right walk round the rim. Up pulls it out, and Down pushes it in. "
+        "Shift and the arrows move the ring, and Space strikes the skin there."
+      }
     </p>
   </div>
 }

@@ -126,3 +126,16 @@ test "the keys get the same drum or refusal as the mouse, through the same corne
   expect by_keys.texts(css(".yours, .caption")) == by_mouse.texts(css(".yours, .caption"))
   expect extent(by_keys) == extent(by_mouse)
 }
+
+test "a drawing that the keys began can be taken back, or finished with the mouse" {
+  set_time_limit(120s)
+  tab = open_page()
+  tab.press_in("Draw", "enter")
+  tab.focus("The rim")
+  press_keys(tab, [("space", 1), ("up", 4), ("escape", 1)])
+  expect tab.count(css(".stroke")) == 0
+
+  tab.press("space")
+  drag(tab, [(900, 400), (900, 800), (500, 800)])
+  expect extent(tab) == [500, 400, 900, 800]
+}

@@ -1,5 +1,6 @@
 // Turns the board's pointer events and keys into gestures.
-import ../drum/outline { board_size }
+import ../drum/grid
+import ../drum/outline { board_center, board_size, on_board }
 import ../drum/point { Point }
 import ./player
 import ./session
@@ -17,6 +18,12 @@ var gripping_pointer: Int? = none
 // Where the rim is being held, or would be by a press. It starts on the rim, to invite one.
 pub var hand: Point? = session.drum.outline.at(0)
 
+// Where the keys would draw a corner, or strike the skin.
+pub var spot = board_center
+
+pub live is_drawing_by_keys = session.bench.gesture is :drawing(_) and @gripping_pointer is none
+live is_free = session.bench.is_idle() or @is_drawing_by_keys
+
 fn place_of(event: PointerEvent) -> Point { Point(event.x, event.y) * (board_size / event.width) }
 
 fn is_near_rim(place: Point) -> Bool {
@@ -29,18 +36,23 @@ fn is_gripping(event: PointerEvent) -> Bool {
 }
 
 pub fn press(event: PointerEvent) {
-  if event.button != 0 or not session.bench.is_idle() { return }
+  if event.button != 0 or not @is_free { return }
 
   place = place_of(event)
   @gripping_pointer = event.id
   if session.has_pen {
-    session.start_drawing(place)
+    draw_to(place)
   } else if is_near_rim(place) {
     @hand = place
     session.start_tug(place)
   } else if session.drum.has_skin_at(place) {
     player.tap(place)
   }
+}
+
+// A drawing that the keys have begun can be carried on by the pointer.
+fn draw_to(place: Point) {
+  if session.bench.is_idle() { session.start_drawing(place) } else { session.move_to(place) }
 }
 
 pub fn move(event: PointerEvent) {
@@ -64,18 +76,34 @@ pub fn release(event: PointerEvent, is_interrupted: Bool = false) {
 pub fn leave() { @hand = none }
 
 pub fn press_key(event: KeyEvent) {
-  if not session.bench.is_idle() or event.alt or event.ctrl or event.meta { return }
+  if not @is_free or event.alt or event.ctrl or event.meta { return }
 
-  held = if @hand is some(place) { session.drum.outline.nearest_to(place) } else { 0 }
   match event.key {
-    "ArrowLeft" => @hand = session.drum.outline.at(held - key_stride)
-    "ArrowRight" => @hand = session.drum.outline.at(held + key_stride)
-    "ArrowUp" => nudge(held, key_nudge)
-    "ArrowDown" => nudge(held, -key_nudge)
+    "ArrowLeft" => press_arrow(Point(-1.0, 0.0), event.shift)
+    "ArrowRight" => press_arrow(Point(1.0, 0.0), event.shift)
+    "ArrowUp" => press_arrow(Point(0.0, -1.0), event.shift)
+    "ArrowDown" => press_arrow(Point(0.0, 1.0), event.shift)
+    "Enter" if @is_drawing_by_keys => {
+      draw_to(@spot)
+      session.finish()
+    }
+    " " | "Enter" if session.has_pen => draw_to(@spot)
+    " " | "Enter" => if session.drum.has_skin_at(@spot) { player.tap(@spot) }
     else => return
   }
 
   event.prevent_default()
+}
+
+fn press_arrow(direction: Point, has_shift: Bool) {
+  held = if @hand is some(place) { session.drum.outline.nearest_to(place) } else { 0 }
+  if session.has_pen or has_shift {
+    @spot = on_board(@spot + direction * grid.spacing)
+  } else if direction.x == 0.0 {
+    nudge(held, -direction.y * key_nudge)
+  } else {
+    @hand = session.drum.outline.at(held + if direction.x > 0.0 { key_stride } else { -key_stride })
+  }
 }
 
 fn nudge(held: Int, distance: F64) {
