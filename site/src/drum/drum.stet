@@ -28,10 +28,10 @@ spec fn encloses_one_patch(outline: Outline) -> Bool {
   not outline.meets_itself() and not has_two_patches(skin.knots.size, skin.threads)
 }
 
+// The limits are written out, so that a slip in the code's own can't change the rule too.
 spec fn has_workable_size(outline: Outline) -> Bool {
   skin = Skin.inside(outline)
-  outline.points.size <= max_points
-    and knots_in_patches(skin.knots.size, skin.threads).size >= min_knots
+  outline.points.size <= 600 and knots_in_patches(skin.knots.size, skin.threads).size >= 40
 }
 
 spec fn is_on_patch(outline: Outline, place: Point) -> Bool {

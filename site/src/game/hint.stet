@@ -40,10 +40,19 @@ pub fn suggest(drum: Drum, target: Target) -> Hint? {
 
 // The hint leads to an outline that's accepted, and whose tones are closer on the whole.
 spec fn helps(hint: Hint, drum: Drum, target: Target) -> Bool {
-  miss_after(hint, drum, target) is some(after) and after < miss(drum, target)
+  Drum.of(hint.applied_to(drum.outline)) returns changed
+    and squared_gaps(changed, target) < squared_gaps(drum, target)
+}
+
+spec fn squared_gaps(drum: Drum, target: Target) -> Int {
+  range_list(0, target.pitches.size).sum(i => {
+    (drum.modes[i].pitch - target.pitches[i]) * (drum.modes[i].pitch - target.pitches[i])
+  })
 }
 
 fn miss(drum: Drum, target: Target) -> Int {
+  claim result == squared_gaps(drum, target)
+
   target.readings(drum).sum(reading => reading.gap() * reading.gap())
 }
 
