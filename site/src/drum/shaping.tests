@@ -65,6 +65,11 @@ test "a chamber is kept, though the stroke's ends are further apart than its nec
   expect Drum.of(from_stroke(flask.points)).has_skin_at(Point(800.0, 500.0))
 }
 
+test "a flick at the end of a stroke is left out" {
+  flicked = polygon([(300, 200), (800, 200), (800, 800), (330, 800), (330, 180), (100, 60)])
+  expect Drum.of(from_stroke(flicked.points)).outline.bounds().0.x > 300.0
+}
+
 test "a sharp tip whose sides cross in a sliver is tidied, as crossed ends are" {
   tip = polygon([(515, 100), (400, 900), (600, 900), (485, 100)])
   expect Drum.of(from_stroke(tip.points)) succeeds
@@ -84,6 +89,11 @@ fn body_and_chamber(neck: Int, length: Int) -> Outline {
     (100, 150), (500, 150), (500, 440), (620, top), (680, 400), (680 + length, 400),
     (680 + length, 600), (680, 600), (620, bottom), (500, 560), (500, 850), (100, 850),
   ]))
+}
+
+test "a last loop is kept, though the stroke began beside it and stops well short" {
+  stroke = traced(body_and_chamber(-80, 119), 105, -5, Point(5.75, 14.25))
+  expect from_stroke(stroke).bounds().1.x > 790.0
 }
 
 test "a drawing is the figure that was traced, wherever the hand begins and ends" (
