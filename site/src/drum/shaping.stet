@@ -88,16 +88,15 @@ fn without_overshoot(stroke: [Point]) -> [Point] {
   fifth = stroke.size / 5
   last_fifth = stroke.size - fifth
   (opening, closing) = (stroke[..fifth], stroke[last_fifth..])
-  back =
-    closing.find_last_where(point => point.distance_to(stroke[0]) < near_start) else return stroke
+  back = closing.find_last_where(point => is_near_start(point, opening)) else return stroke
+  if is_another_loop(closing[back..], opening) { return stroke }
 
-  seam_end = opening.find_where(point => is_off_seam(point, stroke[0], closing)) else fifth
-  before_seam = closing[..back].find_last_where(point => is_off_seam(point, stroke[0], opening))
-  seam_start = last_fifth + (before_seam else 0)
+  seam_end = opening.find_where(point => is_off_seam(point, opening, closing)) else fifth
+  seam_start = closing[..back].find_last_where(point => is_off_seam(point, opening, opening)) else 0
 
   var start = 0, end = stroke.size - 1
   for i in 0..seam_end {
-    for j in seam_start..stroke.size {
+    for j in last_fifth + seam_start..stroke.size {
       if stroke[i].distance_to(stroke[j]) < stroke[start].distance_to(stroke[end]) {
         (start, end) = (i, j)
       }
@@ -108,10 +107,24 @@ fn without_overshoot(stroke: [Point]) -> [Point] {
   stroke[start + 1..end]
 }
 
+fn is_near_start(point: Point, opening: [Point]) -> Bool {
+  point.distance_to(opening[0]) < near_start
+}
+
 // The seam is what's near a stroke's first point, and as far from there as its ends run together.
-fn is_off_seam(point: Point, first: Point, other_end: [Point]) -> Bool {
-  point.distance_to(first) >= near_start
+fn is_off_seam(point: Point, opening: [Point], other_end: [Point]) -> Bool {
+  not is_near_start(point, opening)
     and other_end.all(other => point.distance_to(other) >= seam_width)
+}
+
+// A hand that runs on retraces the line or flicks away. One that swings out and turns back has
+// drawn something.
+fn is_another_loop(tail: [Point], opening: [Point]) -> Bool {
+  reach = tail[tail.size - 1].distance_to(opening[0]) + seam_width
+  tail.any(point => {
+    point.distance_to(opening[0]) > reach
+      and opening.all(other => point.distance_to(other) >= near_start)
+  })
 }
 
 // Spaces the points evenly, and rounds off the corners a little more with each pass.
