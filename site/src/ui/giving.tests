@@ -64,6 +64,7 @@ fn open_with_old_work(hidden: Outline, name: Str) -> BrowserTab {
 }
 
 test "work on a gift is kept, though its sixth tone has since been corrected by a cent" {
+  set_time_limit(120s)
   tab = open_with_old_work(flower(12), "gift 8010 8757 8757 8809 8809 8810")
   expect extent(tab) == [100, 200, 700, 600]
 

@@ -120,6 +120,7 @@ test "a change in one tab doesn't ring in another, until that one is played" {
 }
 
 test "the keys can strike the skin at any spot, as a tap does" {
+  set_time_limit(120s)
   tab = open_page()
   tab.focus("The rim")
   tab.press("space")

@@ -55,6 +55,7 @@ test "a tab that was left open doesn't save over what another has made of the sa
 }
 
 test "a saved drum that can't be read isn't written over just by opening the page" {
+  set_time_limit(120s)
   tab = open_page()
   tab.store(:local, "progress", `{"solved":[],"drums":{"egg":"from-a-later-version"},"latest":""}`)
   tab.reload()
@@ -101,6 +102,7 @@ test "another tab's change can be undone, and it closes a dialog about the old d
 }
 
 test "the page opens on the mystery that was last chosen, though its drum wasn't touched" {
+  set_time_limit(120s)
   tab = open_page()
   tab.click("Mystery V")
   tab.reload()

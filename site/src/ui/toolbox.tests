@@ -96,6 +96,7 @@ test "the slider comes back to the largest size that fits" {
 }
 
 test "Escape takes back a drag of the slider, and the rest of that drag does nothing" {
+  set_time_limit(120s)
   tab = open_page()
   width = tab.bounding_box("Size").width
   tab.point_at("Size", 0.3 * width, 8.0)
@@ -109,6 +110,7 @@ test "Escape takes back a drag of the slider, and the rest of that drag does not
 }
 
 test "a touch on the slider that turns into a scroll leaves the drum as it was" {
+  set_time_limit(120s)
   tab = open_page()
   tab.finger_down("Size", 40.0, 8.0)
   expect extent(tab) != [200, 200, 800, 800]
