@@ -7,7 +7,7 @@ import { fitMicrophone, listen } from "./support/ear.mjs"
 
 // The mystery is a friend's rectangle of 20 cells by 13, whose tones have a formula.
 const rectangle = [4, 400, 400, 2400, 400, 2400, 1700, 400, 1700]
-const address = "/?drum=" + Buffer.from(rectangle.flatMap(n => [n >> 8, n])).toString("base64url")
+const address = giftAddress(rectangle)
 const rectanglePitches = [[1, 1], [2, 1], [1, 2], [3, 1], [2, 2]].map(([across, down]) => {
   const value = 4 - 2 * Math.cos(Math.PI * across / 20) - 2 * Math.cos(Math.PI * down / 13)
   return Math.round(inCents(1098.5 * Math.sqrt(value)))
@@ -17,12 +17,17 @@ const mute = "[aria-label=Mute]"
 const [undo, redo] = [1, 2].map(place => `[aria-label=Steps] button:nth-child(${place})`)
 const yourTone = i => `.tones li:nth-child(${i + 1}) .mode`
 const mysteryTone = i => `.tones li:nth-child(${i + 1}) .wanted`
+const together = i => `.tones li:nth-child(${i + 1}) .together`
 
 const browser = await startBrowser(process.env.SITE)
 after(() => browser.close())
 
-function testPage(title, steps) {
-  test(title, { timeout: 180_000 }, () => browser.withTab(address, fitMicrophone, steps))
+function testPage(title, steps, page = address) {
+  test(title, { timeout: 180_000 }, () => browser.withTab(page, fitMicrophone, steps))
+}
+
+function giftAddress(numbers) {
+  return "/?drum=" + Buffer.from(numbers.flatMap(n => [n >> 8, n])).toString("base64url")
 }
 
 function inCents(frequency) {
@@ -127,3 +132,61 @@ testPage("a press brings the sound back after a phone has suspended it", async t
   await tab.click(mysteryTone(1))
   await assertHeard(tab, [rectanglePitches[1]])
 })
+
+// Moves the slider, and lets go of it.
+function setSize(tab, size) {
+  return tab.run(value => {
+    const slider = document.querySelector(".size input")
+    slider.value = value
+    for (const type of ["input", "change"]) slider.dispatchEvent(new Event(type, { bubbles: true }))
+    return new Promise(drawn => requestAnimationFrame(() => setTimeout(drawn)))
+  }, size)
+}
+
+// The first take lets the last change settle.
+async function assertHeld(tab, hertz, takes = 1) {
+  await listen(tab)
+  const heard = await listen(tab, takes)
+  assertNear(heard.frequencies, hertz, 0.06)
+  assert(0.2 < heard.loudness && heard.loudness < 1, `${heard.loudness} is too faint, or clipped`)
+  return heard.swell
+}
+
+testPage("Together holds just two tones, which throb more slowly as they close", async tab => {
+  await tab.click(together(0))
+  await assertHeld(tab, [195.5, 220.0])
+  for (let take = 0; take < 15; take++) await listen(tab)
+  await assertHeld(tab, [195.5, 220.0])
+
+  // Tones that are 1.4 Hz apart throb 7.6 times in eight takes.
+  await setSize(tab, 680)
+  const swell = await assertHeld(tab, [194.1, 195.5], 8)
+  const throbs = swell.filter((level, i) => level < 0.1 && swell[i - 1] >= 0.1).length
+  assertNear([throbs], [7.6], 1)
+
+  await tab.click(together(1))
+  await assertHeld(tab, [293.2, 308.8])
+  await tab.click(mute)
+  await assertSilentAfter(tab, 1)
+  await tab.click(mute)
+  await assertHeld(tab, [293.2, 308.8])
+  await tab.click(together(1))
+  await assertSilentAfter(tab, 1)
+}, "/")
+
+// The mystery is the round drum, so each Undo brings the two waves to one pitch at a new phase.
+const circle = Array.from({ length: 120 }, (_, i) => [Math.cos, Math.sin].map(
+  wave => Math.round(2000 + 1200 * wave(2 * Math.PI * i / 120))))
+
+testPage("tones that slide to one pitch are steady and as loud, however they meet", async tab => {
+  await tab.click("dialog .choices button:nth-child(2)")
+  await tab.click(together(0))
+  const [level] = await assertHeld(tab, [220.0])
+  for (const size of [580, 590, 610, 620, 630]) {
+    await setSize(tab, size)
+    await listen(tab)
+    await tab.click(undo)
+    const swell = await assertHeld(tab, [220.0])
+    assertNear(swell, swell.map(() => level), 0.001)
+  }
+}, giftAddress([circle.length, ...circle.flat()]))

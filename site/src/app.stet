@@ -21,9 +21,10 @@ const config = site.Config { wasm: ["site/src/algebra/subspace", "site/src/algeb
 
 with Speaker = WebAudioSpeaker {}
 
-// No handler can play a note that isn't scored, since every note goes through one proved function.
+// No handler can play a note that isn't scored, since every note goes through a proved function.
 claim never uses Speaker.strike except [player.sound_chord]
 claim never uses Speaker.hum except [player.sound_chord]
+claim never uses Speaker.hold except [player.sound_pair]
 
 type Shortcut = undo | redo | let_go
 

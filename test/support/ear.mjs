@@ -39,11 +39,22 @@ export function fitMicrophone() {
   }
 }
 
-// Lets two thirds of a second of sound go by. A loudness of 1 is the most that a speaker can give.
-export async function listen(tab) {
-  const samples = await tab.run(() => window.microphone.record())
-  const loudness = Math.max(...samples.map(Math.abs))
-  return { loudness, frequencies: frequenciesIn(samples) }
+// Lets two thirds of a second of sound go by for each take. Tones that are close need more takes to
+// be told apart, and the number has to be a power of two. A loudness of 1 is the most that a speaker
+// can give, and `swell` has the loudness of each 47th of a second.
+export async function listen(tab, takes = 1) {
+  let samples = []
+  for (let take = 0; take < takes; take++) {
+    samples = samples.concat(await tab.run(() => window.microphone.record()))
+  }
+
+  const swell = Array.from({ length: samples.length / 1024 }, (_, i) =>
+    largest(samples.slice(1024 * i, 1024 * (i + 1)).map(Math.abs)))
+  return { loudness: largest(swell), swell, frequencies: frequenciesIn(samples) }
+}
+
+function largest(numbers) {
+  return numbers.reduce((a, b) => Math.max(a, b))
 }
 
 // In hertz, from the lowest. It leaves out any that's under a hundredth as loud as the loudest.
@@ -51,7 +62,7 @@ function frequenciesIn(samples) {
   // Fading both ends by a bell curve gives each tone a peak whose logarithm is a parabola.
   const faded = samples.map((sample, i) => sample * Math.exp(-50 * (i / samples.length - 0.5) ** 2))
   const levels = fourier(faded).map(([real, imaginary]) => Math.log(Math.hypot(real, imaginary)))
-  const faintest = Math.max(...levels) - Math.log(100)
+  const faintest = largest(levels) - Math.log(100)
 
   const frequencies = []
   for (let i = 1; i < levels.length / 2; i++) {

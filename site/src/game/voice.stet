@@ -27,6 +27,18 @@ pub fn chord(readings: [Reading], singer: Singer, strengths: [F64]) -> List<Note
   })
 }
 
+// One tone of the player's drum and then the same tone of the mystery, to be held together.
+pub fn pair(reading: Reading) -> List<Note> {
+  claim result.size == 2 and result[0].pitch == reading.pitch and result[1].pitch == reading.wanted
+  claim if reading.pitch != reading.wanted { result[0].volume > 0.0 and result[1].volume > 0.0 }
+
+  // Two waves of one pitch could be out of step, and would then cancel for as long as they're held.
+  claim if reading.pitch == reading.wanted { result[0].volume == 0.0 and result[1].volume > 0.0 }
+
+  (yours, mystery) = if reading.gap() == 0 { (0.0, 1.0) } else { (0.5, 0.5) }
+  [Note { pitch: reading.pitch, volume: yours }, Note { pitch: reading.wanted, volume: mystery }]
+}
+
 // Both drums are struck in this same way, so that two that match sound alike whatever their shapes.
 pub fn even_strike(tone_count: Size) -> List<F64> {
   List.filled_by(tone_count, tone => 0.8 - 0.08 * F64(tone))

@@ -23,6 +23,8 @@ pub view Caption() {
       </span>
     } else if advice.current is some(given) {
       <AdviceWords advice={given}/>
+    } else if session.paired_tone is some(tone) {
+      "Reshape the drum, and listen to tone {tone + 1} throb. The slower it throbs, the closer you are."
     } else {
       "Drag the rim to reshape the drum, or tap the skin to strike it. Sand gathers where the skin keeps still."
     }

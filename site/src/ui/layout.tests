@@ -42,9 +42,10 @@ fn faults(tab: BrowserTab, width: Int) -> List<Text> {
   margin = if width < 928 { 12.0 } else { 24.0 }
   if list.x < margin or list.x + list.width > F64(width) - margin { found.push("a margin is lost") }
 
-  // A row has its picture, pitch, verdict, gauge, bead and button. A bead may lie on its gauge.
+  // A row has its picture, pitch, verdict, gauge, bead and two buttons. A bead may lie on its
+  // gauge.
   rows = tab.bounding_boxes(css(".tones :is(li, li > *, .bead)"))
-  for boxes in rows.chunks(7) {
+  for boxes in rows.chunks(8) {
     (row, parts) = (boxes[0], boxes[1..])
     if not parts.all(part => is_within(part, row)) { found.push("a part leaves its row") }
     for later in 0..parts.size {

@@ -32,14 +32,21 @@ pub fn is_sounding(singer: Singer, tone: Int) -> Bool {
 pub fn toggle_mute() {
   @is_muted = not @is_muted
   Speaker.hush()
+  sound_pair()
+}
+
+pub fn toggle_pair(tone: Int) {
+  if session.paired_tone == tone { return session.unpair() }
+  @chosen_tone = tone
+  session.pair(tone)
 }
 
 // Strikes a drum, and then plays its tones one at a time.
 pub fn recite(singer: Singer) {
-  play([together(singer)] + List.filled_by(@tone_count, tone => alone(singer, tone)))
+  play([all_at_once(singer)] + List.filled_by(@tone_count, tone => alone(singer, tone)))
 }
 
-pub fn compare() { play([together(:yours), together(:mystery)]) }
+pub fn compare() { play([all_at_once(:yours), all_at_once(:mystery)]) }
 
 pub fn play_tone(singer: Singer, tone: Int) {
   if singer == :yours { @chosen_tone = tone }
@@ -52,7 +59,7 @@ pub fn tap(spot: Point) {
   ])
 }
 
-fn together(singer: Singer) -> Sound {
+fn all_at_once(singer: Singer) -> Sound {
   Sound { singer, tone: none, strengths: voice.even_strike(@tone_count) }
 }
 
@@ -75,9 +82,22 @@ pub fn sound_chord(sound: Sound, is_held: Bool = false) {
   if is_held { Speaker.hum(chord) } else { Speaker.strike(chord) }
 }
 
+// The speaker gets exactly the two pitches that are being scored for that tone at that moment.
+pub fn sound_pair() {
+  claim before Speaker.hold(notes) {
+    session.paired_tone is some(tone)
+      and notes.map(note => note.pitch)
+        == [session.readings[tone].pitch, session.readings[tone].wanted]
+  }
+
+  if @is_muted { return }
+  if session.paired_tone is some(tone) { Speaker.hold(voice.pair(session.readings[tone])) }
+}
+
 action play(sounds: List<Sound>) {
   restart if running
 
+  session.unpair()
   for sound in sounds {
     @sounding = sound
     sound_chord(sound)
@@ -87,23 +107,48 @@ action play(sounds: List<Sound>) {
   @sounding = none
 }
 
+fn stop_playing() {
+  play.stop()
+  @sounding = none
+}
+
+// Each pair starts afresh, so that the last one doesn't slide to it through pitches of neither.
+task follow_pair {
+  restart on session.paired_tone
+
+  // A sound that ends a pair has taken its place already.
+  if session.paired_tone is none and @sounding is not none { return }
+  stop_playing()
+  Speaker.hush()
+  sound_pair()
+}
+
 live is_being_shaped = session.bench.gesture is :tugging(_, _, _) | :sizing
 var followed_loads = 0
 
 // A change to the drum cuts off whatever was sounding, so an old outline is never heard. The drum
 // hums while it's being shaped, and rings once when it has its new shape. One that's only been
-// loaded keeps quiet.
+// loaded keeps quiet. A pair that's being held takes the place of all that, and follows the drum.
 task follow_drum {
   restart on session.readings, @is_being_shaped, session.load_count
 
-  play.stop()
-  @sounding = none
-  if @followed_loads != session.load_count {
-    @followed_loads = session.load_count
+  stop_playing()
+  was_loaded = @followed_loads != session.load_count
+  @followed_loads = session.load_count
+  if session.paired_tone is not none {
+    sound_pair()
+  } else if was_loaded {
     Speaker.hush()
   } else if not @is_being_shaped {
-    play([together(:yours)])
+    play([all_at_once(:yours)])
   } else {
-    sound_chord(together(:yours), is_held: true)
+    sound_chord(all_at_once(:yours), is_held: true)
   }
+}
+
+// This comes after `follow_drum`, so that a winning move that was made with a pair held doesn't ring.
+task end_pair_at_unveiling {
+  run while session.is_unveiling
+
+  session.unpair()
 }

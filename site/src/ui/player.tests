@@ -7,6 +7,7 @@ type SilentSpeaker {}
 SilentSpeaker is Speaker {
   fn strike(self, _notes: [Note]) {}
   fn hum(self, _notes: [Note]) {}
+  fn hold(self, _notes: [Note]) {}
   fn hush(self) {}
 }
 

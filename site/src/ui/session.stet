@@ -20,6 +20,9 @@ pub var touch = Touch.palm
 pub var has_pen = false
 pub var is_unveiling = false
 
+// The tone that's being held Together with the mystery's.
+pub var paired_tone: Int? = none
+
 // How many times a drum has been put on the bench from storage, and not by the player's hand.
 pub var load_count = 1
 
@@ -69,12 +72,16 @@ task notice_first_match {
   }
 }
 
+pub fn pair(tone: Int) { @paired_tone = tone }
+pub fn unpair() { @paired_tone = none }
+
 pub fn unveil() { @is_unveiling = true }
 pub fn close_unveiling() { @is_unveiling = false }
 
 pub fn choose(chosen: Puzzle) {
   close_unveiling()
   if chosen.name == @puzzle.name { return }
+  unpair()
   @puzzle = chosen
   @bench = Bench(@saved_drum)
   @load_count += 1

@@ -11,11 +11,15 @@ pub port Speaker {
   // Holds the notes softly. If some are being held already, they slide to the new pitches.
   hum(notes: [Note])
 
+  // This is like `hum`, but loud enough to tune by.
+  hold(notes: [Note])
+
   hush()
 }
 
 const strike_volume = 0.7
 const hum_volume = 0.16
+const hold_volume = 0.4
 
 // These are in seconds. Each is the time in which about two thirds of a change happens.
 const attack_time = 0.001
@@ -33,7 +37,8 @@ pub data WebAudioSpeaker {}
 
 pub WebAudioSpeaker is Speaker {
   fn strike(self, notes: [Note]) { strike_waves(notes) }
-  fn hum(self, notes: [Note]) { hold_waves(notes) }
+  fn hum(self, notes: [Note]) { hold_waves(notes, hum_volume) }
+  fn hold(self, notes: [Note]) { hold_waves(notes, hold_volume) }
   fn hush(self) { fade_out() }
 }
 
@@ -54,7 +59,7 @@ fn strike_waves(notes: [Note]) {
   }
 }
 
-fn hold_waves(notes: [Note]) {
+fn hold_waves(notes: [Note], volume: F64) {
   context = wake() else return
   if not @is_humming or @waves.size != notes.size {
     fade_out()
@@ -65,7 +70,7 @@ fn hold_waves(notes: [Note]) {
   now = context.current_time
   for i, wave in @waves {
     wave.oscillator.frequency.set_target_at_time(pitch.hertz(notes[i].pitch), now, glide_time)
-    wave.level.gain.set_target_at_time(hum_volume * notes[i].volume, now, glide_time)
+    wave.level.gain.set_target_at_time(volume * notes[i].volume, now, glide_time)
   }
 }
 

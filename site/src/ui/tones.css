@@ -4,7 +4,7 @@
 header { display: flex; align-items: baseline; gap: 0.75rem }
 h2 { font-size: 1.3rem }
 .tally { margin-inline-end: auto; color: var(--muted-foreground) }
-.goal { color: var(--muted-foreground); font-size: 0.8rem }
+.goal, .throb { color: var(--muted-foreground); font-size: 0.8rem }
 
 ol { --picture-width: 5.2rem; display: grid; gap: 0.3rem; margin: 0; padding: 0; list-style: none }
 
@@ -13,7 +13,7 @@ li {
   display: grid;
   grid-template:
     "mode yours verdict wanted"
-    "mode gauge gauge wanted" / auto auto 1fr auto;
+    "mode gauge gauge together" / auto auto 1fr auto;
   align-items: center;
   column-gap: 0.9rem;
   margin: 0;
@@ -51,6 +51,8 @@ ol:has(li:nth-child(5)) { --picture-width: clamp(2rem, (100dvh - 32rem) / 6, 4.4
 .mode[aria-pressed="true"] { box-shadow: inset 0 0 0 1px #ecd9b480 }
 .mode.sounding { background: color-mix(in srgb, var(--tone) 45%, transparent) }
 
+li > :global(.together) { grid-area: together }
+
 .wanted { grid-area: wanted; border-color: #b9aef033; background: #2c2545; color: var(--veil) }
 .wanted:hover { border-color: var(--veil) }
 .wanted.sounding { background: var(--veil); color: #1d1638 }
@@ -59,15 +61,15 @@ ol:has(li:nth-child(5)) { --picture-width: clamp(2rem, (100dvh - 32rem) / 6, 4.4
 @container (width < 25rem) {
   li {
     grid-template:
-      "mode yours wanted" 1fr
+      "mode yours wanted"
       "mode verdict wanted"
-      "mode gauge gauge" 1fr / auto 1fr auto;
+      "mode gauge together" / auto 1fr auto;
     column-gap: 0.6rem;
     line-height: 1.25;
   }
 
   .verdict { justify-self: start }
-  .mode { grid-template-columns: auto minmax(2rem, min(var(--picture-width), 100cqi - 15rem)) }
+  .mode { grid-template-columns: auto minmax(2rem, min(var(--picture-width), 100cqi - 17rem)) }
 }
 
 @container (width < 20rem) {

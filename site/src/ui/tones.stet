@@ -6,6 +6,7 @@ import ./gauge { Gauge }
 import ./player
 import ./session
 import ./skins { ModePicture }
+import ./together { TogetherButton }
 
 fn in_hertz(cents: Int) -> Text { "{pitch.hertz(cents).to_fixed(0)} Hz" }
 
@@ -31,6 +32,9 @@ pub view Tones() {
     </ol>
     <p class="goal">
       "Slide every bead into its notch, within {session.target.tolerance} cents of the mystery's tone. 100 cents make a semitone."
+    </p>
+    <p class="throb">
+      "Together holds a tone of yours with the mystery's. Listen for a throb, which slows as the two come closer, and stops when they're the same."
     </p>
   </section>
 }
@@ -58,5 +62,6 @@ view Tone(tone: Int, reading: Reading) {
     >
       <Icon name={icons.ear}/>{in_hertz(reading.wanted)}
     </button>
+    <TogetherButton tone={tone}/>
   </li>
 }

@@ -1,0 +1,147 @@
+import test_tabs { BrowserTab, css, wait }
+import ../drum/code
+import ../drum/pitch
+import ../game/mysteries { round_drum }
+import ../game/voice { Note }
+import ./hands { drag, hold, match_the_egg, open_page }
+import ./speaker { Speaker }
+
+// `breaks` counts the times that a held pair has been cut off.
+type Listener { heard: Text = "silence", is_holding: Bool = false, breaks: Int = 0 }
+
+fn Listener.replace_with(edit self, heard: Str) {
+  if @is_holding { @breaks += 1 }
+  @is_holding = false
+  @heard = heard
+}
+
+Listener is Speaker {
+  fn strike(edit self, _notes: [Note]) { @replace_with("a strike") }
+  fn hum(edit self, _notes: [Note]) { @replace_with("a hum") }
+  fn hush(edit self) { @replace_with("silence") }
+
+  fn hold(edit self, notes: [Note]) {
+    audible = notes.filter(note => note.volume > 0.0)
+    @heard = audible.map(note => pitch.hertz(note.pitch).to_fixed(1)).join(" and ")
+    @is_holding = true
+  }
+}
+
+with test_tabs, Speaker = Listener {}
+
+fn pressed(tab: BrowserTab) -> Int { tab.count(css(".tones .together[aria-pressed=true]")) }
+
+test "Together holds a tone of both drums, follows Size, and outlasts Mute" {
+  set_time_limit(120s)
+  tab = open_page()
+  tab.click("Together, tone 1")
+  expect Speaker.heard == "220.0 and 195.5" and pressed(tab) == 1
+  expect tab.has_text(css(".caption"), "listen to tone 1 throb")
+  wait(10s)
+  expect Speaker.heard == "220.0 and 195.5"
+  tab.type("Size", "680")
+  expect Speaker.heard == "194.1 and 195.5" and Speaker.breaks == 0
+
+  tab.click("Together, tone 2")
+  expect Speaker.heard == "308.8 and 293.2" and pressed(tab) == 1
+  tab.click("Mute")
+  expect Speaker.heard == "silence"
+  tab.click("Mute")
+  expect Speaker.heard == "308.8 and 293.2"
+  tab.click("Hear the mystery")
+  expect Speaker.heard == "a strike" and pressed(tab) == 0
+  wait(4s)
+  expect Speaker.strike.calls.size == 4
+}
+
+test "a pair follows a drag, Undo, Redo, Reset and Escape with no break, hum or ring" {
+  set_time_limit(120s)
+  tab = open_page()
+  tab.click("Together, tone 1")
+  hold(tab, [(800, 500), (900, 500)])
+  pulled = copy Speaker.heard
+  expect pulled == "206.7 and 195.5" and tab.texts(css(".yours"))[0] == "207 Hz"
+  tab.pointer_up()
+  tab.click("Undo")
+  expect Speaker.heard == "220.0 and 195.5"
+  tab.click("Redo")
+  expect Speaker.heard == pulled
+  tab.click("Reset")
+  hold(tab, [(800, 500), (900, 500)])
+  tab.press("escape")
+  expect Speaker.heard == "220.0 and 195.5" and Speaker.breaks == 0
+}
+
+test "a pair follows another tab's change" {
+  set_time_limit(120s)
+  (first, second) = (open_page(), open_page())
+  first.click("Together, tone 1")
+  second.click("Mute")
+  second.type("Size", "680")
+  expect Speaker.heard == "194.1 and 195.5" and pressed(first) == 1 and pressed(second) == 0
+}
+
+test "a refusal leaves the last good drum sounding" {
+  set_time_limit(120s)
+  tab = open_page()
+  tab.click("Together, tone 1")
+  tab.click("Draw")
+  drag(tab, [(100, 300), (900, 700), (900, 300), (100, 700)])
+  expect tab.has_text(css(".caption"), "Refused")
+  expect Speaker.heard == "220.0 and 195.5" and Speaker.breaks == 0
+}
+
+test "a pair ends in silence at a second press, another puzzle or the unveiling" {
+  set_time_limit(120s)
+  tab = open_page()
+  tab.click("Mystery VIII")
+  tab.click("Together, tone 6")
+  tab.click("Mystery VIII")
+  expect Speaker.heard == "502.2 and 551.8" and tab.texts(css(".wanted"))[5] == "552 Hz"
+  tab.click("Mystery I")
+  expect Speaker.heard == "silence" and pressed(tab) == 0
+
+  tab.press_in("Together, tone 3", "enter")
+  expect pressed(tab) == 1
+  tab.press("space")
+  expect Speaker.heard == "silence" and pressed(tab) == 0
+
+  tab.click("Together, tone 1")
+  match_the_egg(tab)
+  tab.click("Keep shaping")
+  expect Speaker.heard == "silence" and pressed(tab) == 0
+  tab.click("Together, tone 1")
+  tab.click("See the two together")
+  expect Speaker.heard == "silence" and pressed(tab) == 0
+}
+
+test "any other sound ends a pair, and a pair stops a recital" {
+  set_time_limit(120s)
+  tab = open_page()
+  for button in ["Hear yours", "Your tone 2", "The mystery's tone 1, 196 Hz", "The rim"] {
+    tab.click("Together, tone 1")
+    wait(4s)
+    expect Speaker.heard == "220.0 and 195.5"
+    tab.click(button)
+    expect Speaker.heard == "a strike" and pressed(tab) == 0
+  }
+}
+
+test "a pair that's chosen or changed while muted is heard only on unmuting" {
+  set_time_limit(120s)
+  tab = open_page()
+  tab.click("Mute")
+  tab.click("Together, tone 1")
+  tab.type("Size", "680")
+  expect Speaker.hold.calls.is_empty()
+  tab.click("Mute")
+  expect Speaker.heard == "194.1 and 195.5"
+}
+
+test "equal pitches are held as one tone" {
+  set_time_limit(120s)
+  tab = open_page("/?drum={code.encode(round_drum().outline)}")
+  tab.click("Keep shaping")
+  tab.click("Together, tone 1")
+  expect Speaker.heard == "220.0"
+}
