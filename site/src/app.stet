@@ -12,6 +12,7 @@ import ./ui/player
 import ./ui/session
 import ./ui/speaker { Speaker, WebAudioSpeaker }
 import ./ui/tips { Tips }
+import ./ui/together { TogetherStrip }
 import ./ui/tones { Tones }
 import ./ui/toolbox { SizeSlider, Toolbox }
 import ./ui/unveiling { Unveiling }
@@ -69,6 +70,7 @@ view Page() {
         <GaugeStrip/>
         <Board/>
         <div class="row"><SizeSlider/><HintButton/></div>
+        <TogetherStrip/>
         <Caption/>
       </section>
       <div class="listening">

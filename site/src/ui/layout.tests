@@ -42,10 +42,10 @@ fn faults(tab: BrowserTab, width: Int) -> List<Text> {
   margin = if width < 928 { 12.0 } else { 24.0 }
   if list.x < margin or list.x + list.width > F64(width) - margin { found.push("a margin is lost") }
 
-  // A row has its picture, pitch, verdict, gauge, bead and two buttons. A bead may lie on its
-  // gauge.
+  // A row has its picture, pitch, verdict, gauge, bead and button, and Together if that isn't under
+  // the board. A bead may lie on its gauge.
   rows = tab.bounding_boxes(css(".tones :is(li, li > *, .bead)"))
-  for boxes in rows.chunks(8) {
+  for boxes in rows.chunks(if width < 928 { 7 } else { 8 }) {
     (row, parts) = (boxes[0], boxes[1..])
     if not parts.all(part => is_within(part, row)) { found.push("a part leaves its row") }
     for later in 0..parts.size {
@@ -100,4 +100,28 @@ test "from 320 pixels up, every part of every tone is whole, however far out of 
   }
 
   expect misfits == []
+}
+
+// These all show at once in a window of that size, and none is cut short or lies on another.
+fn fit_together(tab: BrowserTab, parts: Str, width: Int, height: Int) -> Bool {
+  boxes = tab.bounding_boxes(css(parts))
+  top = boxes.map(box => box.y).min() else return false
+  window = BoundingBox { x: 0.0, y: top, width: F64(width), height: F64(height) }
+  boxes.all(box => is_within(box, window) and boxes.count(other => other.overlaps(box)) == 1)
+    and not tab.overflows_horizontally(css("html, .bench button"))
+}
+
+test "on a phone, every tone's Together is in reach while the gauges and the board are in view" {
+  set_time_limit(120s)
+  tab = open_page()
+  tab.click("Mystery VIII")
+  for (width, height) in [(320, 640), (375, 740)] {
+    tab.resize(width, height)
+    expect fit_together(tab, ".gauge-strip, #board, .size, .bench button", width, height)
+    expect tab.bounding_boxes(css(".together")).size == 6
+    for tone in 1..=6 {
+      tab.tap("Together {tone}")
+      expect tab.texts(css(".bench [aria-pressed=true]")) == ["Together {tone}"]
+    }
+  }
 }

@@ -1,3 +1,10 @@
 .together { border-color: #ecd9b433; background: #3a2b22; color: var(--skin) }
 .together:hover { border-color: var(--skin) }
 .together[aria-pressed="true"] { background: var(--skin); color: #2a1408 }
+
+.together-strip { display: none; grid-template-columns: repeat(3, minmax(0, 1fr)); gap: 0.3rem }
+.together-strip .together { min-height: 2.25rem; padding-inline: 0 }
+
+@media (width < 58rem) {
+  .together-strip { display: grid }
+}

@@ -34,7 +34,7 @@ fn pressed(tab: BrowserTab) -> Int { tab.count(css(".tones .together[aria-presse
 test "Together holds a tone of both drums, follows Size, and outlasts Mute" {
   set_time_limit(120s)
   tab = open_page()
-  tab.click("Together, tone 1")
+  tab.click("Together 1")
   expect Speaker.heard == "220.0 and 195.5" and pressed(tab) == 1
   expect tab.has_text(css(".caption"), "listen to tone 1 throb")
   wait(10s)
@@ -42,7 +42,7 @@ test "Together holds a tone of both drums, follows Size, and outlasts Mute" {
   tab.type("Size", "680")
   expect Speaker.heard == "194.1 and 195.5" and Speaker.breaks == 0
 
-  tab.click("Together, tone 2")
+  tab.click("Together 2")
   expect Speaker.heard == "308.8 and 293.2" and pressed(tab) == 1
   tab.click("Mute")
   expect Speaker.heard == "silence"
@@ -57,7 +57,7 @@ test "Together holds a tone of both drums, follows Size, and outlasts Mute" {
 test "a pair follows a drag, Undo, Redo, Reset and Escape with no break, hum or ring" {
   set_time_limit(120s)
   tab = open_page()
-  tab.click("Together, tone 1")
+  tab.click("Together 1")
   hold(tab, [(800, 500), (900, 500)])
   pulled = copy Speaker.heard
   expect pulled == "206.7 and 195.5" and tab.texts(css(".yours"))[0] == "207 Hz"
@@ -75,7 +75,7 @@ test "a pair follows a drag, Undo, Redo, Reset and Escape with no break, hum or 
 test "a pair follows another tab's change" {
   set_time_limit(120s)
   (first, second) = (open_page(), open_page())
-  first.click("Together, tone 1")
+  first.click("Together 1")
   second.click("Mute")
   second.type("Size", "680")
   expect Speaker.heard == "194.1 and 195.5" and pressed(first) == 1 and pressed(second) == 0
@@ -84,7 +84,7 @@ test "a pair follows another tab's change" {
 test "a refusal leaves the last good drum sounding" {
   set_time_limit(120s)
   tab = open_page()
-  tab.click("Together, tone 1")
+  tab.click("Together 1")
   tab.click("Draw")
   drag(tab, [(100, 300), (900, 700), (900, 300), (100, 700)])
   expect tab.has_text(css(".caption"), "Refused")
@@ -95,22 +95,22 @@ test "a pair ends in silence at a second press, another puzzle or the unveiling"
   set_time_limit(120s)
   tab = open_page()
   tab.click("Mystery VIII")
-  tab.click("Together, tone 6")
+  tab.click("Together 6")
   tab.click("Mystery VIII")
   expect Speaker.heard == "502.2 and 551.8" and tab.texts(css(".wanted"))[5] == "552 Hz"
   tab.click("Mystery I")
   expect Speaker.heard == "silence" and pressed(tab) == 0
 
-  tab.press_in("Together, tone 3", "enter")
+  tab.press_in("Together 3", "enter")
   expect pressed(tab) == 1
   tab.press("space")
   expect Speaker.heard == "silence" and pressed(tab) == 0
 
-  tab.click("Together, tone 1")
+  tab.click("Together 1")
   match_the_egg(tab)
   tab.click("Keep shaping")
   expect Speaker.heard == "silence" and pressed(tab) == 0
-  tab.click("Together, tone 1")
+  tab.click("Together 1")
   tab.click("See the two together")
   expect Speaker.heard == "silence" and pressed(tab) == 0
 }
@@ -119,7 +119,7 @@ test "any other sound ends a pair, and a pair stops a recital" {
   set_time_limit(120s)
   tab = open_page()
   for button in ["Hear yours", "Your tone 2", "The mystery's tone 1, 196 Hz", "The rim"] {
-    tab.click("Together, tone 1")
+    tab.click("Together 1")
     wait(4s)
     expect Speaker.heard == "220.0 and 195.5"
     tab.click(button)
@@ -131,7 +131,7 @@ test "a pair that's chosen or changed while muted is heard only on unmuting" {
   set_time_limit(120s)
   tab = open_page()
   tab.click("Mute")
-  tab.click("Together, tone 1")
+  tab.click("Together 1")
   tab.type("Size", "680")
   expect Speaker.hold.calls.is_empty()
   tab.click("Mute")
@@ -142,6 +142,6 @@ test "equal pitches are held as one tone" {
   set_time_limit(120s)
   tab = open_page("/?drum={code.encode(round_drum().outline)}")
   tab.click("Keep shaping")
-  tab.click("Together, tone 1")
+  tab.click("Together 1")
   expect Speaker.heard == "220.0"
 }

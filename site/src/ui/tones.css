@@ -10,6 +10,7 @@ ol { --picture-width: 5.2rem; display: grid; gap: 0.3rem; margin: 0; padding: 0;
 
 li {
   --tone: var(--ember);
+  --words-width: 17rem;
   display: grid;
   grid-template:
     "mode yours verdict wanted"
@@ -69,11 +70,18 @@ li > :global(.together) { grid-area: together }
   }
 
   .verdict { justify-self: start }
-  .mode { grid-template-columns: auto minmax(2rem, min(var(--picture-width), 100cqi - 17rem)) }
+  .mode { grid-template-columns: auto minmax(2rem, min(var(--picture-width), 100cqi - var(--words-width))) }
 }
 
 @container (width < 20rem) {
   header { display: grid; grid-template: "title hear" "tally hear" / 1fr auto; align-items: center; row-gap: 0 }
   header button { grid-area: hear }
   h2, .tally { margin-block: 0 }
+}
+
+/* Together is under the board here. */
+@media (width < 58rem) {
+  li { --words-width: 15rem }
+  li > :global(.together) { display: none }
+  li > :global(.gauge) { grid-column-end: -1 }
 }

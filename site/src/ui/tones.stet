@@ -62,6 +62,6 @@ view Tone(tone: Int, reading: Reading) {
     >
       <Icon name={icons.ear}/>{in_hertz(reading.wanted)}
     </button>
-    <TogetherButton tone={tone}/>
+    <TogetherButton tone={tone}><Icon name={icons.audio_waveform}/>"Together"</TogetherButton>
   </li>
 }
