@@ -4,6 +4,7 @@ import widgets/shortcuts { Command, Listener }
 import widgets/toasts { ToastList }
 import ./ui/advice { HintButton }
 import ./ui/board { Board }
+import ./ui/by_ear { ByEarSwitch }
 import ./ui/caption { Caption }
 import ./ui/gauge { GaugeStrip }
 import ./ui/giving { GiveButton }
@@ -54,6 +55,7 @@ view Page() {
         <p>"Reshape the clay until it sings like a drum that you can only hear."</p>
       </hgroup>
       <Shelf/>
+      <ByEarSwitch/>
       <GiveButton/>
       <button
         class="ghost icon"

@@ -80,3 +80,15 @@ test "a gift that was matched under its old name stays matched, and new work on 
   expect extent(tab) == [100, 200, 800, 600]
   expect tab.texts(css(".mystery h2")) == ["The gift was a friend's drum"]
 }
+
+test "by ear, old work on a gift is left alone, and a challenge gives the drum on the board" {
+  set_time_limit(120s)
+  tab = open_with_old_work(flower(12), "gift 8010 8757 8757 8809 8809 8809")
+  expect not tab.is_checked("By ear") and extent(tab) == [100, 200, 700, 600]
+  tab.click("By ear")
+  expect extent(tab) == [200, 200, 800, 800] and tab.texts(css(".mystery h2")) == ["The gift"]
+
+  tab.type("Size", "500")
+  tab.click("Challenge a friend")
+  expect tab.value("Link").ends_with(hands.round_gift(500))
+}

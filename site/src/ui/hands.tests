@@ -1,5 +1,8 @@
 // Steps and questions that several files' page tests use.
 import test_tabs { BrowserTab, css, open_blank_tab }
+import ../drum/code
+import ../drum/shaping
+import ../game/mysteries { round_drum }
 
 // The skin is painted at every frame, which is slow without a GPU, so these tabs have few frames.
 pub fn open_page(address: Str = "/", browser: Str = "tab") -> BrowserTab {
@@ -7,6 +10,17 @@ pub fn open_page(address: Str = "/", browser: Str = "tab") -> BrowserTab {
   tab.set_frame_rate(4)
   tab.visit(address)
   tab
+}
+
+pub fn open_by_ear(address: Str = "/", browser: Str = "tab") -> BrowserTab {
+  tab = open_page(address, browser: browser)
+  tab.click("By ear")
+  tab
+}
+
+// The address of a gift that's the round drum at another size.
+pub fn round_gift(size: Int) -> Text {
+  "/?drum={code.encode(shaping.resized(round_drum().outline, F64(size)))}"
 }
 
 pub fn move_to(tab: BrowserTab, x: Int, y: Int) { tab.point_at(css("#board"), F64(x), F64(y)) }

@@ -10,7 +10,7 @@ import ./session
 pub view Shelf() {
   <nav class="shelf" aria-label="Mystery drums">
     for mystery in Mystery.all {
-      <ShelfButton mystery={mystery} is_solved={progress.is_solved(mystery.name)}/>
+      <ShelfButton mystery={mystery} is_solved={progress.is_solved(mystery.name, session.way)}/>
     }
     if session.gift is some(gift) {
       <button

@@ -11,35 +11,60 @@ import ../game/puzzle { Puzzle }
 data Progress { solved: List<Text> = [], drums: Map<Text, Text> = Map(), latest: Text = "" }
 Progress is Json
 
-live saved = storage.slot("progress", Progress {})
+// This has a slot of its own, since a tab with an older page would drop it from the other.
+data EarProgress { drums: Map<Text, Text> = Map() }
+EarProgress is Json
 
-pub fn is_solved(name: Str) -> Bool { @saved.value.solved.has(name) }
+pub type Way = ordinary | by_ear
+
+live saved = storage.slot("progress", Progress {})
+live saved_by_ear = storage.slot("progress-by-ear", EarProgress {})
+live saved_switch = storage.slot("is-by-ear", false)
+
+pub fn is_solved(name: Str, way: Way) -> Bool { way == :ordinary and @saved.value.solved.has(name) }
 
 // A match is only taken from an old name that's exact, since a near one may be another gift's.
-pub fn is_won(puzzle: Puzzle) -> Bool {
-  is_solved(puzzle.name) or (puzzle.mystery is none and is_solved(old_gifts.name_of(puzzle.hidden)))
+pub fn is_won(puzzle: Puzzle, way: Way) -> Bool {
+  is_solved(puzzle.name, way)
+    or (puzzle.mystery is none and is_solved(old_gifts.name_of(puzzle.hidden), way))
 }
 
 pub fn latest_mystery() -> Mystery { Mystery.from_name(@saved.value.latest) else :egg }
 
-pub fn drum_for(puzzle: Puzzle) -> Drum {
-  text = saved_code(puzzle) else return round_drum()
+pub fn latest_way() -> Way {
+  if @saved_switch.value { :by_ear } else { :ordinary }
+}
+
+pub fn drum_for(puzzle: Puzzle, way: Way) -> Drum {
+  text = saved_code(puzzle, way) else return round_drum()
   code.decode(text) else round_drum()
 }
 
-fn saved_code(puzzle: Puzzle) -> Text? {
+fn saved_code(puzzle: Puzzle, way: Way) -> Text? {
+  if way == :by_ear { return @saved_by_ear.value.drums.get(puzzle.name) }
+
   drums = @saved.value.drums
   if drums.has(puzzle.name) or puzzle.mystery is not none { return drums.get(puzzle.name) }
   drums.get(try old_gifts.nearest_name(puzzle.hidden, drums.keys()))
 }
 
-pub fn keep_drum(name: Str, drum: Drum) {
+pub fn keep_drum(name: Str, way: Way, drum: Drum) {
   text = code.encode(drum.outline)
-  @saved.change(it => {
-    it.drums[name] = text
-    it.latest = name
-  })
+  match way {
+    :ordinary => @saved.change(it => it.drums[name] = text)
+    :by_ear => @saved_by_ear.change(it => it.drums[name] = text)
+  }
+
+  keep_place(name)
 }
 
-pub fn keep_place(name: Str) { @saved.change(it => it.latest = name) }
+// Work that there was no room for is saved with this, whichever way it was played.
+pub fn keep_place(name: Str) {
+  @saved.change(it => it.latest = name)
+  if @saved_by_ear.has_failed {
+    @saved_by_ear.change(_ => {})
+  }
+}
+
+pub fn keep_way(way: Way) { @saved_switch.set(way == :by_ear) }
 pub fn mark_solved(name: Str) { @saved.change(it => it.solved.push(name)) }

@@ -8,13 +8,18 @@ import ../drum/shaping { Touch }
 import ../game/bench { Bench }
 import ../game/mysteries { round_drum }
 import ../game/puzzle { Puzzle }
-import ./progress
+import ./progress { Way }
 
 // The puzzle that came in the page's address, if one did.
 pub var gift: Puzzle? = code.decode(router.query("drum") else "").map(Puzzle.from_friend)
 
 pub var puzzle = @gift else Puzzle.from_shelf(progress.latest_mystery())
-live saved_drum = progress.drum_for(@puzzle)
+
+// This is read just once, so that another tab's switch doesn't flip this one.
+pub var way = progress.latest_way()
+pub live is_by_ear = @way == :by_ear
+
+live saved_drum = progress.drum_for(@puzzle, @way)
 pub var bench = Bench(@saved_drum)
 pub var touch = Touch.palm
 pub var has_pen = false
@@ -28,13 +33,13 @@ pub var load_count = 1
 
 live is_saved = @bench.settled.outline == @saved_drum.outline
 
-pub live is_solved = progress.is_won(@puzzle)
+pub live is_solved = progress.is_won(@puzzle, @way)
 pub live drum = @bench.drum
 pub live target = @puzzle.target
 pub live readings = @target.readings(@drum)
 
 // Passing through a match in the middle of a drag doesn't count.
-pub live is_matched = @bench.is_idle() and @target.is_matched_by(@drum)
+pub live is_matched = @bench.is_idle() and not @is_by_ear and @target.is_matched_by(@drum)
 
 task report_damaged_link {
   if router.query("drum") is not none and @gift is none {
@@ -49,7 +54,7 @@ task report_damaged_link {
 task save_drum {
   restart on @bench.settled.outline
 
-  if not @is_saved { progress.keep_drum(@puzzle.name, @bench.settled) }
+  if not @is_saved { progress.keep_drum(@puzzle.name, @way, @bench.settled) }
 }
 
 // Another tab's change comes in as one step, so Undo still leads to the drum that was here.
@@ -81,11 +86,21 @@ pub fn close_unveiling() { @is_unveiling = false }
 pub fn choose(chosen: Puzzle) {
   close_unveiling()
   if chosen.name == @puzzle.name { return }
-  unpair()
   @puzzle = chosen
+  load_bench()
+  progress.keep_place(chosen.name)
+}
+
+pub fn play_by(chosen: Way) {
+  @way = chosen
+  load_bench()
+  progress.keep_way(chosen)
+}
+
+fn load_bench() {
+  unpair()
   @bench = Bench(@saved_drum)
   @load_count += 1
-  progress.keep_place(chosen.name)
 }
 
 pub fn use_touch(chosen: Touch) {

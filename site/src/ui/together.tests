@@ -3,7 +3,7 @@ import ../drum/code
 import ../drum/pitch
 import ../game/mysteries { round_drum }
 import ../game/voice { Note }
-import ./hands { drag, hold, match_the_egg, open_page }
+import ./hands { drag, hold, match_the_egg, open_by_ear, open_page }
 import ./speaker { Speaker }
 
 // `breaks` counts the times that a held pair has been cut off.
@@ -33,7 +33,7 @@ fn pressed(tab: BrowserTab) -> Int { tab.count(css(".tones .together[aria-presse
 
 test "Together holds a tone of both drums, follows Size, and outlasts Mute" {
   set_time_limit(120s)
-  tab = open_page()
+  tab = if each(false, true) { open_by_ear() } else { open_page() }
   tab.click("Together 1")
   expect Speaker.heard == "220.0 and 195.5" and pressed(tab) == 1
   expect tab.has_text(css(".caption"), "listen to tone 1 throb")
@@ -144,4 +144,16 @@ test "equal pitches are held as one tone" {
   tab.click("Keep shaping")
   tab.click("Together 1")
   expect Speaker.heard == "220.0"
+}
+
+test "switching the way of playing ends any sound, and brings up the other drum silently" {
+  set_time_limit(120s)
+  tab = open_page()
+  tab.type("Size", "500")
+  tab.click("By ear")
+  expect Speaker.heard == "silence" and Speaker.strike.calls.size == 1
+  tab.click("Together 1")
+  expect Speaker.heard == "220.0 and 195.5"
+  tab.click("By ear")
+  expect Speaker.heard == "silence" and Speaker.strike.calls.size == 1 and pressed(tab) == 0
 }

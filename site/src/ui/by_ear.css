@@ -1,0 +1,1 @@
+.by-ear { align-items: center; margin: 0 0.5rem; color: var(--skin); white-space: nowrap }

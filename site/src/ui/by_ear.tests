@@ -1,0 +1,117 @@
+import random
+import test_tabs { css, role }
+import ./hands { drag, extent, hold, match_the_egg, open_by_ear, open_page, round_gift }
+
+with test_tabs
+
+test "each way of playing has its own drum, and an ordinary match lifts no cloth by ear" {
+  set_time_limit(120s)
+  tab = open_page(round_gift(500))
+  tab.type("Size", "500")
+  tab.click("Keep shaping")
+  tab.click("By ear")
+  expect tab.value("Size") == "600" and tab.is_disabled("Undo")
+  expect tab.is_visible(role(:img, "A drum under a cloth"))
+    and tab.texts(css(".mystery h2")) == ["The gift"]
+
+  tab.type("Size", "400")
+  tab.click("By ear")
+  expect tab.value("Size") == "500" and tab.count(css(".board .glazed")) == 1
+  expect tab.is_disabled("Undo") and tab.count(role(:dialog)) == 0
+  tab.click("By ear")
+  expect tab.value("Size") == "400"
+}
+
+test "by ear, the shelf shows no ordinary match, and letting go wins nothing" {
+  set_time_limit(120s)
+  tab = open_page()
+  match_the_egg(tab)
+  tab.click("Keep shaping")
+  expect tab.is_visible("Mystery I, matched") and tab.count(css(".portrait")) == 2
+  tab.click("By ear")
+  match_the_egg(tab)
+  expect extent(tab) == [150, 200, 840, 770] and not tab.is_visible("Mystery I, matched")
+  expect tab.count(css(".portrait, .glazed, dialog")) == 0
+}
+
+test "the switch is off at first, is remembered, and doesn't flip another open tab" {
+  set_time_limit(120s)
+  first = open_page()
+  expect not first.is_checked("By ear")
+  first.press_in("By ear", "space")
+  second = open_page()
+  expect first.is_checked("By ear") and second.is_checked("By ear")
+
+  first.click("By ear")
+  first.reload()
+  expect not first.is_checked("By ear") and second.is_checked("By ear")
+}
+
+test "switching takes back a gesture, and the rest of that drag does nothing" {
+  set_time_limit(120s)
+  tab = open_page()
+  for _ in 0..2 {
+    hold(tab, [(800, 500), (900, 500)])
+    tab.press_in("By ear", "space")
+    hands.move_to(tab, 930, 500)
+    tab.pointer_up()
+    expect extent(tab) == [200, 200, 800, 800] and tab.is_disabled("Undo")
+  }
+
+  tab.click("By ear")
+  expect extent(tab) == [200, 200, 800, 800]
+}
+
+// The model is one width of drum for each mystery and each way of playing.
+test "tabs that switch at random never change the drum of the other way" {
+  set_time_limit(240s)
+  tabs = [open_page(), open_by_ear()]
+  var rng = random.new(3), showing = [0, 1], right_edges = [800, 800, 800, 800]
+  for _ in 0..24 {
+    turn = rng.below(2)
+    tab = tabs[turn]
+    match rng.below(7) {
+      0 => tab.reload()
+      1 => tab.click(["Mystery I", "Mystery II"][1 - showing[turn] / 2])
+      2 | 3 => tab.click("By ear")
+      else => {
+        edit edge = right_edges[showing[turn]]
+        drag(tab, [(edge, 500), (edge + 10, 500)])
+        edge += 10
+      }
+    }
+
+    mystery = if tab.texts(css(".mystery h2")) == ["Mystery I"] { 0 } else { 1 }
+    showing[turn] = 2 * mystery + if tab.is_checked("By ear") { 1 } else { 0 }
+    for i, each_tab in tabs { expect extent(each_tab)[2] == right_edges[showing[i]] }
+  }
+
+  expect right_edges.all(edge => edge > 800)
+}
+
+test "work by ear that couldn't be saved is kept, and is saved once there's room" {
+  set_time_limit(120s)
+  tab = open_by_ear()
+  tab.set_storage_full(true)
+  tab.type("Size", "500")
+  tab.click("By ear")
+  tab.click("By ear")
+  expect tab.value("Size") == "500"
+
+  tab.set_storage_full(false)
+  tab.click("Mystery II")
+  tab.reload()
+  tab.click("Mystery I")
+  expect tab.is_checked("By ear") and tab.value("Size") == "500"
+}
+
+test "a drum by ear that can't be read is shown as the round one, and stays saved" {
+  set_time_limit(120s)
+  tab = open_by_ear()
+  tab.store(:local, "progress-by-ear", `{"drums":{"egg":"from-a-later-version"}}`)
+  tab.reload()
+  tab.click("By ear")
+  tab.click("By ear")
+  expect extent(tab) == [200, 200, 800, 800]
+  expect (tab.stored(:local, "progress-by-ear") else "").contains("from-a-later-version")
+}
