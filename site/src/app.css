@@ -32,6 +32,7 @@ main {
   .studio { max-width: 38rem; padding-inline: 0.75rem }
   main { grid-template: "mystery" "tools" "bench" "tones" / minmax(0, 1fr); gap: 0.6rem }
   header > :global(.shelf) { order: 1; flex-basis: 100% }
+  header > :global(.by-ear) { order: 2 }
   .listening { display: contents }
   .listening > :global(.mystery) { grid-area: mystery }
   .listening > :global(.tones) { grid-area: tones }

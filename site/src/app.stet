@@ -4,7 +4,7 @@ import widgets/shortcuts { Command, Listener }
 import widgets/toasts { ToastList }
 import ./ui/advice { HintButton }
 import ./ui/board { Board }
-import ./ui/by_ear { ByEarSwitch }
+import ./ui/by_ear { ByEarSwitch, MuteNotice }
 import ./ui/caption { Caption }
 import ./ui/gauge { GaugeStrip }
 import ./ui/giving { GiveButton }
@@ -66,12 +66,16 @@ view Page() {
         <Icon name={if player.is_muted { icons.volume_x } else { icons.volume_2 }}/>
       </button>
     </header>
+    <MuteNotice/>
     <main>
       <Toolbox/>
       <section class="bench" aria-label="Your drum">
-        <GaugeStrip/>
+        if not session.is_by_ear { <GaugeStrip/> }
         <Board/>
-        <div class="row"><SizeSlider/><HintButton/></div>
+        <div class="row">
+          <SizeSlider/>
+          if not session.is_by_ear { <HintButton/> }
+        </div>
         <TogetherStrip/>
         <Caption/>
       </section>

@@ -11,9 +11,10 @@ pub data Advice { outline: Outline, target: Target, hint: Hint? }
 var latest: Advice? = none
 
 // Advice lasts through the drag that follows it, and only fits the drum that it was given for.
+// By ear there's none, not even what's left over from ordinary play.
 pub live current: Advice? = match @latest {
   some(advice)
-    if advice.outline == session.bench.settled.outline and advice.target == session.target => advice
+    if not session.is_by_ear and advice.outline == session.bench.settled.outline and advice.target == session.target => advice
   else => none
 }
 

@@ -1,4 +1,5 @@
 // The controls for playing by ear.
+import ./player
 import ./session
 
 pub view ByEarSwitch() {
@@ -11,4 +12,12 @@ pub view ByEarSwitch() {
     />
     "By ear"
   </label>
+}
+
+pub view MuteNotice() {
+  <div role="status">
+    if session.is_by_ear and player.is_muted {
+      <p class="alert warning">"Sound is needed to play by ear, and it's muted."</p>
+    }
+  </div>
 }

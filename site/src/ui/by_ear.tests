@@ -1,5 +1,5 @@
 import random
-import test_tabs { css, role }
+import test_tabs { BoundingBox, BrowserTab, css, role }
 import ./hands { drag, extent, hold, match_the_egg, open_by_ear, open_page, round_gift }
 
 with test_tabs
@@ -114,4 +114,55 @@ test "a drum by ear that can't be read is shown as the round one, and stays save
   tab.click("By ear")
   expect extent(tab) == [200, 200, 800, 800]
   expect (tab.stored(:local, "progress-by-ear") else "").contains("from-a-later-version")
+}
+
+test "by ear there are no numbers, gauges, verdicts or hints, though a hint was showing" {
+  set_time_limit(120s)
+  tab = open_page()
+  tab.click("Mystery VIII")
+  tab.click("Hint")
+  words = ["Hz", "cents", "In tune", "in tune", "Hint", "Do it for me"]
+  parts = [".gauge", ".tally", ".in-tune", ".arrow", "[aria-label*=Hz]"]
+  expect words.all(word => tab.screen().contains(word))
+  expect parts.all(part => tab.count(css(part)) > 0)
+
+  tab.click("By ear")
+  expect not words.any(word => tab.screen().contains(word))
+  expect parts.all(part => tab.count(css(part)) == 0)
+  expect tab.is_visible("Seven triangles, and a famous question.")
+  expect tab.count(css(".mode-picture")) == 6 and tab.has_text(css(".goal"), "within 15 hundredths")
+}
+
+test "the page says that sound is needed just while it's muted and played by ear" {
+  set_time_limit(120s)
+  tab = open_page()
+  for (control, is_said) in [("Mute", false), ("By ear", true), ("Mute", false)] {
+    tab.click(control)
+    expect tab.screen().contains("Sound is needed") == is_said
+  }
+}
+
+// The words without the address, the counts of the parts that could tell, and the layout.
+fn appearance(tab: BrowserTab) -> (List<Text>, List<Int>, List<BoundingBox>) {
+  classes = [".in-tune", ".glazed", ".portrait", ":disabled", "*"]
+  (
+    tab.screen().lines()[1..].map(line => Text(line)),
+    classes.map(name => tab.count(css("body {name}"))),
+    tab.bounding_boxes(css("body :is(button, p, span, li, svg)")),
+  )
+}
+
+test "by ear, a drum that's in tune looks and reads the same as one that isn't" {
+  set_time_limit(180s)
+  tabs = [open_by_ear(round_gift(500)), open_page(round_gift(400))]
+  for tab in tabs { tab.type("Size", "500") }
+  expect appearance(tabs[0]) == appearance(tabs[1])
+
+  for control in ["Together 1", "Undo", "Redo", "Mute", "Challenge a friend", "Close"] {
+    for tab in tabs { tab.click(control) }
+    expect appearance(tabs[0]) == appearance(tabs[1])
+  }
+
+  for tab in tabs { tab.click("By ear") }
+  expect appearance(tabs[0]) != appearance(tabs[1])
 }

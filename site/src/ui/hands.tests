@@ -12,8 +12,8 @@ pub fn open_page(address: Str = "/", browser: Str = "tab") -> BrowserTab {
   tab
 }
 
-pub fn open_by_ear(address: Str = "/", browser: Str = "tab") -> BrowserTab {
-  tab = open_page(address, browser: browser)
+pub fn open_by_ear(address: Str = "/") -> BrowserTab {
+  tab = open_page(address)
   tab.click("By ear")
   tab
 }

@@ -146,7 +146,8 @@ task follow_drum {
   }
 }
 
-// This comes after `follow_drum`, so that a winning move that was made with a pair held doesn't ring.
+// This comes after `follow_drum`, so that a winning move that was made with a pair held doesn't
+// ring.
 task end_pair_at_unveiling {
   run while session.is_unveiling
 

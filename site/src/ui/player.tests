@@ -131,3 +131,20 @@ test "the keys can strike the skin at any spot, as a tap does" {
   drag(tab, [(600, 475)])
   expect strikes() == ["220 Hz", "220 Hz, 350 Hz, 350 Hz", "220 Hz, 350 Hz, 350 Hz"]
 }
+
+test "every way of listening is there by ear" {
+  set_time_limit(120s)
+  tab = hands.open_by_ear()
+  for control in [
+    "Hear the mystery",
+    "Hear yours",
+    "The mystery's tone 2",
+    "Your tone 2",
+    "The rim",
+  ] {
+    tab.click(control)
+  }
+
+  expect strikes()
+    == ["196 Hz, 293 Hz, 327 Hz", "220 Hz, 350 Hz, 350 Hz", "293 Hz", "350 Hz", "220 Hz"]
+}

@@ -3,7 +3,8 @@
 
 header { display: flex; align-items: baseline; gap: 0.75rem }
 h2 { font-size: 1.3rem }
-.tally { margin-inline-end: auto; color: var(--muted-foreground) }
+header button { margin-inline-start: auto }
+.tally { color: var(--muted-foreground) }
 .goal, .throb { color: var(--muted-foreground); font-size: 0.8rem }
 
 ol { --picture-width: 5.2rem; display: grid; gap: 0.3rem; margin: 0; padding: 0; list-style: none }
@@ -78,6 +79,8 @@ li > :global(.together) { grid-area: together }
   header button { grid-area: hear }
   h2, .tally { margin-block: 0 }
 }
+
+li.by-ear { grid-template: "mode answer wanted together" / auto 1fr auto auto; column-gap: 0.4rem }
 
 /* Together is under the board here. */
 @media (width < 58rem) {
