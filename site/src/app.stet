@@ -4,7 +4,7 @@ import widgets/shortcuts { Command, Listener }
 import widgets/toasts { ToastList }
 import ./ui/advice { HintButton }
 import ./ui/board { Board }
-import ./ui/by_ear { ByEarSwitch, MuteNotice }
+import ./ui/by_ear { ByEarSwitch, CheckButton, MuteNotice }
 import ./ui/caption { Caption }
 import ./ui/gauge { GaugeStrip }
 import ./ui/giving { GiveButton }
@@ -74,7 +74,7 @@ view Page() {
         <Board/>
         <div class="row">
           <SizeSlider/>
-          if not session.is_by_ear { <HintButton/> }
+          if session.is_by_ear { <CheckButton/> } else { <HintButton/> }
         </div>
         <TogetherStrip/>
         <Caption/>

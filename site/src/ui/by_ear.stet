@@ -1,6 +1,14 @@
 // The controls for playing by ear.
+import icons { Icon }
+import ../game/score { Verdict }
 import ./player
 import ./session
+
+table describe(verdict: Verdict) -> Str {
+  :low     => "Low"
+  :in_tune => "In tune"
+  :high    => "High"
+}
 
 pub view ByEarSwitch() {
   <label class="by-ear">
@@ -20,4 +28,35 @@ pub view MuteNotice() {
       <p class="alert warning">"Sound is needed to play by ear, and it's muted."</p>
     }
   </div>
+}
+
+pub view CheckButton() {
+  // The button is disabled by its own press, and would drop the focus.
+  fn check() {
+    Window.focus("checking")
+    session.check_drum()
+  }
+
+  <div id="checking" role="group" aria-label="Checks" tabindex="-1">
+    <p role="status">
+      <span class="count">{session.checks.count.with_noun("check", "checks")}</span>
+      if session.answer is some(verdicts) {
+        for tone, verdict in verdicts key tone {
+          <span class="sr-only">" Tone {tone + 1}: {describe(verdict)}."</span>
+        }
+      }
+    </p>
+    <button class="primary" disabled={not session.can_check} on.click={check()}>
+      <Icon name={icons.check}/>"Check my drum"
+    </button>
+  </div>
+}
+
+// This keeps its room while it's empty, so that nothing moves as a drag begins.
+pub view Answer(tone: Int) {
+  live verdict = session.answer.map(verdicts => verdicts[tone])
+
+  <span class="answer" class.in-tune={@verdict == :in_tune}>
+    if @verdict is some(given) { {describe(given)} }
+  </span>
 }

@@ -1,6 +1,7 @@
 .shelf { display: flex; gap: 0.25rem; flex: 0 1 23rem }
 
 .shelf button {
+  position: relative;
   flex: 1;
   display: grid;
   place-items: center;
@@ -21,6 +22,18 @@
   background: #352d55;
   color: white;
 }
+
+.ear {
+  position: absolute;
+  inset: auto -0.15rem -0.3rem auto;
+  display: grid;
+  padding: 0.12rem;
+  border-radius: 50%;
+  background: var(--glaze);
+  color: #10302a;
+}
+
+.ear :global(svg) { width: 0.8rem; height: 0.8rem }
 
 .mystery {
   display: grid;

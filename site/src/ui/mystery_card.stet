@@ -13,27 +13,37 @@ pub view Shelf() {
       <ShelfButton mystery={mystery} is_solved={progress.is_solved(mystery.name, session.way)}/>
     }
     if session.gift is some(gift) {
+      has_ear = progress.checks_for(gift.name).is_won
       <button
         class="plain"
-        aria-label={gift.heading}
+        aria-label="{gift.heading}{if has_ear { ", matched by ear" } else { "" }}"
         aria-pressed={session.puzzle.name == gift.name}
         on.click={session.choose(gift)}
       >
         <Icon name={icons.gift}/>
+        if has_ear { <Ear/> }
       </button>
     }
   </nav>
 }
 
 view ShelfButton(mystery: Mystery, is_solved: Bool) {
+  has_ear = progress.checks_for(mystery.name).is_won
+  standing = if has_ear { ", matched by ear" } else if is_solved { ", matched" } else { "" }
+
   <button
     class="plain"
-    aria-label="Mystery {mystery.numeral}{if is_solved { ", matched" } else { "" }}"
+    aria-label="Mystery {mystery.numeral}{standing}"
     aria-pressed={session.puzzle.mystery == mystery}
     on.click={session.choose(Puzzle.from_shelf(mystery))}
   >
     if is_solved { <Portrait outline={mystery.outline()}/> } else { {mystery.numeral} }
+    if has_ear { <Ear/> }
   </button>
+}
+
+view Ear() {
+  <span class="ear"><Icon name={icons.ear}/></span>
 }
 
 pub view MysteryCard() {

@@ -3,6 +3,7 @@ import json { Json }
 import storage
 import ../drum/code
 import ../drum/drum { Drum }
+import ../game/checks { Checks }
 import ../game/mysteries { Mystery, round_drum }
 import ../game/old_gifts
 import ../game/puzzle { Puzzle }
@@ -12,7 +13,7 @@ data Progress { solved: List<Text> = [], drums: Map<Text, Text> = Map(), latest:
 Progress is Json
 
 // This has a slot of its own, since a tab with an older page would drop it from the other.
-data EarProgress { drums: Map<Text, Text> = Map() }
+data EarProgress { drums: Map<Text, Text> = Map(), checks: Map<Text, Checks> = Map() }
 EarProgress is Json
 
 pub type Way = ordinary | by_ear
@@ -21,7 +22,12 @@ live saved = storage.slot("progress", Progress {})
 live saved_by_ear = storage.slot("progress-by-ear", EarProgress {})
 live saved_switch = storage.slot("is-by-ear", false)
 
-pub fn is_solved(name: Str, way: Way) -> Bool { way == :ordinary and @saved.value.solved.has(name) }
+pub fn checks_for(name: Str) -> Checks { @saved_by_ear.value.checks.get(name) else Checks() }
+
+// A win by ear is an ordinary match too, but not the other way round.
+pub fn is_solved(name: Str, way: Way) -> Bool {
+  checks_for(name).is_won or (way == :ordinary and @saved.value.solved.has(name))
+}
 
 // A match is only taken from an old name that's exact, since a near one may be another gift's.
 pub fn is_won(puzzle: Puzzle, way: Way) -> Bool {
@@ -68,3 +74,8 @@ pub fn keep_place(name: Str) {
 
 pub fn keep_way(way: Way) { @saved_switch.set(way == :by_ear) }
 pub fn mark_solved(name: Str) { @saved.change(it => it.solved.push(name)) }
+
+// Adds to the newest saved count, so no other tab's check is lost. Returns whether this one wins.
+pub fn record_check(puzzle: Puzzle, drum: Drum) -> Bool {
+  @saved_by_ear.change(it => it.checks.get_or_insert(puzzle.name, Checks()).record(drum, puzzle.target))
+}

@@ -38,8 +38,13 @@ pub live drum = @bench.drum
 pub live target = @puzzle.target
 pub live readings = @target.readings(@drum)
 
-// Passing through a match in the middle of a drag doesn't count.
-pub live is_matched = @bench.is_idle() and not @is_by_ear and @target.is_matched_by(@drum)
+pub live checks = progress.checks_for(@puzzle.name)
+pub live answer = if @is_by_ear { @checks.answer(@drum, @target) } else { none }
+live is_unchecked = @is_by_ear and @answer is none
+pub live can_check = @bench.is_idle() and @is_unchecked
+
+// Passing through a match in the middle of a drag doesn't count, and by ear it takes a check.
+pub live is_matched = @bench.is_idle() and not @is_unchecked and @target.is_matched_by(@drum)
 
 task report_damaged_link {
   if router.query("drum") is not none and @gift is none {
@@ -68,13 +73,17 @@ task follow_other_tabs {
 }
 
 task notice_first_match {
-  run while @is_matched
+  run while @is_matched and not @is_by_ear
   restart on @puzzle.name
 
   if not @is_solved {
     progress.mark_solved(@puzzle.name)
     unveil()
   }
+}
+
+pub fn check_drum() {
+  if @can_check and progress.record_check(@puzzle, @drum) { unveil() }
 }
 
 pub fn pair(tone: Int) { @paired_tone = tone }

@@ -1,4 +1,5 @@
 // The buttons that hold a tone of the player's drum together with the mystery's.
+import ./by_ear { Answer }
 import ./player
 import ./session
 
@@ -13,11 +14,14 @@ pub view TogetherButton(tone: Int, children: view()) {
   </button>
 }
 
-// On a phone the list of tones is out of sight with the board, so its buttons are here instead.
+// On a phone the list of tones is out of sight with the board, so its buttons and answers are here.
 pub view TogetherStrip() {
   <div class="together-strip">
     for tone in 0..session.readings.size {
-      <TogetherButton tone={tone}>"Together {tone + 1}"</TogetherButton>
+      <div>
+        <TogetherButton tone={tone}>"Together {tone + 1}"</TogetherButton>
+        if session.is_by_ear { <Answer tone={tone}/> }
+      </div>
     }
   </div>
 }

@@ -2,6 +2,7 @@
 import icons { Icon }
 import ../drum/pitch
 import ../game/score { Reading }
+import ./by_ear { Answer }
 import ./gauge { Gauge }
 import ./player
 import ./session
@@ -64,6 +65,7 @@ view Tone(tone: Int, reading: Reading) {
 view ToneByEar(tone: Int) {
   <li class="by-ear">
     <YourTone tone={tone}/>
+    <Answer tone={tone}/>
     <MysteryTone tone={tone}/>
     <BothTones tone={tone}/>
   </li>

@@ -2,6 +2,7 @@
 .unveiling > * { margin-block: 0 }
 
 .banner { color: var(--glaze); font-size: 0.8rem; letter-spacing: 0.14em; text-transform: uppercase }
+.by-ear { color: var(--glaze); font-weight: 600 }
 h2 { font-size: 2.2rem }
 
 .drums { display: flex; justify-content: center; gap: 1rem }

@@ -13,6 +13,9 @@ pub view Unveiling() {
   <Dialog class="unveiling" aria-label="A match" on.close={session.close_unveiling()}>
     <p class="banner">"The two drums agree"</p>
     <h2>"It was {session.puzzle.title}"</h2>
+    if session.is_by_ear {
+      <p class="by-ear">"Matched by ear in {session.checks.count.with_noun("check", "checks")}"</p>
+    }
     <div class="drums">
       <Exhibit drum={session.drum} label="Your drum"/>
       <Exhibit drum={session.puzzle.hidden} label="The mystery"/>
