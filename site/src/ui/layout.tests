@@ -5,7 +5,7 @@ import ../drum/outline { Outline }
 import ../drum/point { Point }
 import ../drum/shapes { rectangle }
 import ../game/puzzle { Puzzle }
-import ./hands { open_page }
+import ./hands { open_by_ear, open_page }
 
 with test_tabs
 
@@ -124,4 +124,47 @@ test "on a phone, every tone's Together is in reach while the gauges and the boa
       expect tab.texts(css(".bench [aria-pressed=true]")) == ["Together {tone}"]
     }
   }
+}
+
+test "on a phone, Together, Check and the answer are all in view with the board" {
+  set_time_limit(120s)
+  (width, height) = each((320, 640), (375, 740))
+  tab = open_by_ear()
+  tab.resize(width, height)
+  tab.click("Mystery VIII")
+  tab.scroll_by(css("html"), 0.0, tab.bounding_box(css("#board")).y.floor())
+  parts = "#board, .size, .count, .bench button, .bench .answer"
+  board = tab.bounding_box(css("#board"))
+  expect 0.0 <= board.y < 1.0
+
+  for tone in 1..=6 { tab.tap("Together {tone}") }
+  tab.tap("Check my drum")
+  expect tab.texts(css(".bench .answer")) == ["Low", "In tune", "Low", "In tune", "Low", "Low"]
+  expect tab.bounding_box(css("#board")) == board and fit_together(tab, parts, width, height)
+}
+
+test "from 320 pixels up, nothing by ear is cut short or lies on anything else" {
+  set_time_limit(240s)
+  tab = open_by_ear()
+  tab.click("Mute")
+  tab.type("Size", "680")
+  tab.click("Check my drum")
+  tab.click("Mystery VIII")
+  tab.click("Check my drum")
+
+  var misfits = List<Text>()
+  for heading in ["Mystery I", "Mystery VIII"] {
+    tab.click(heading)
+    expect tab.texts(css(".tones .answer")).has("In tune")
+    for width in widths() {
+      tab.resize(width, 1100)
+      parts = "hgroup, button, label, #board, .alert, .count, .answer, .caption, h2, .goal"
+      if not fit_together(tab, parts, width, 2500)
+          or tab.overflows_horizontally(css(".tones :is(ol, li, button, span)")) {
+        misfits.push("{heading} at {width}")
+      }
+    }
+  }
+
+  expect misfits == []
 }
