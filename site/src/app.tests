@@ -40,3 +40,12 @@ test "random steps break nothing" {
   tab.run_random_steps(50)
   expect tab.count(css(".board .pot")) == 1
 }
+
+test "random steps by ear break nothing" {
+  set_time_limit(180s)
+  tab = hands.open_by_ear()
+  tab.click("Together 3")
+  tab.click("Check my drum")
+  tab.run_random_steps(50)
+  expect tab.count(css(".board .pot")) == 1
+}

@@ -165,4 +165,5 @@ test "by ear, a drum that's in tune looks and reads the same as one that isn't" 
 
   for tab in tabs { tab.click("By ear") }
   expect appearance(tabs[0]) != appearance(tabs[1])
+  expect tabs[0].texts(css(".mystery h2")) == ["The gift"]
 }

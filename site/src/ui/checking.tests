@@ -154,3 +154,14 @@ test "a mystery can be won by ear if nothing can be saved" {
   expect check_at(tab, "400") == five("High") and check_at(tab, "500") == five("In tune")
   expect tab.is_visible("Matched by ear in 2 checks")
 }
+
+test "a gift that the round drum matches is only won by a check, which another tab sees quietly" {
+  set_time_limit(120s)
+  first = open_by_ear()
+  first.visit(round_gift(600))
+  second = open_page(round_gift(600))
+  expect first.count(css(".glazed, dialog")) == 0 and second.count(css(".glazed, dialog")) == 0
+  first.click(button)
+  expect first.is_visible("Matched by ear in 1 check")
+  expect is_glazed(second) and second.count(role(:dialog)) == 0 and second.is_disabled(button)
+}

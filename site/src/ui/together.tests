@@ -157,3 +157,19 @@ test "switching the way of playing ends any sound, and brings up the other drum 
   tab.click("By ear")
   expect Speaker.heard == "silence" and Speaker.strike.calls.size == 1 and pressed(tab) == 0
 }
+
+test "by ear, a pair outlasts a refusal and a check, and ends at the check that wins" {
+  set_time_limit(120s)
+  tab = open_by_ear()
+  tab.click("Together 1")
+  tab.click("Draw")
+  drag(tab, [(100, 300), (900, 700), (900, 300), (100, 700)])
+  tab.click("Check my drum")
+  expect tab.texts(css(".tones .answer")) == ["High", "High", "High"]
+  expect Speaker.heard == "220.0 and 195.5"
+
+  match_the_egg(tab)
+  expect Speaker.breaks == 0 and pressed(tab) == 1
+  tab.click("Check my drum")
+  expect Speaker.heard == "silence" and pressed(tab) == 0
+}
