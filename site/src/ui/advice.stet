@@ -14,7 +14,9 @@ var latest: Advice? = none
 // By ear there's none, not even what's left over from ordinary play.
 pub live current: Advice? = match @latest {
   some(advice)
-    if not session.is_by_ear and advice.outline == session.bench.settled.outline and advice.target == session.target => advice
+    if not session.is_by_ear
+      and advice.outline == session.bench.settled.outline
+      and advice.target == session.target => advice
   else => none
 }
 

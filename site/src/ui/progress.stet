@@ -77,5 +77,7 @@ pub fn mark_solved(name: Str) { @saved.change(it => it.solved.push(name)) }
 
 // Adds to the newest saved count, so no other tab's check is lost. Returns whether this one wins.
 pub fn record_check(puzzle: Puzzle, drum: Drum) -> Bool {
-  @saved_by_ear.change(it => it.checks.get_or_insert(puzzle.name, Checks()).record(drum, puzzle.target))
+  @saved_by_ear.change(
+    it => it.checks.get_or_insert(puzzle.name, Checks()).record(drum, puzzle.target)
+  )
 }
