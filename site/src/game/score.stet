@@ -49,6 +49,18 @@ pub fn Target.is_matched_by(self, drum: Drum) -> Bool {
   @readings(drum).all(reading => reading.verdict == :in_tune)
 }
 
+// A drum is as many cents off as its worst listed tone, high or low.
+pub fn Target.distance_to(self, drum: Drum) -> Int {
+  claim every i, wanted in @pitches { wanted - result <= drum.modes[i].pitch <= wanted + result }
+  claim any i, wanted in @pitches { (drum.modes[i].pitch - wanted).abs() == result }
+
+  @readings(drum).map(reading => reading.gap().abs()).max() else panic("a tone is listed")
+}
+
+pub fn Target.is_closer(self, drum: Drum, other: Drum) -> Bool {
+  @distance_to(drum) < @distance_to(other)
+}
+
 // Nobody is set a puzzle that has no answer, since making the hidden outline always wins.
 pub proof fn hidden_outline_wins(hidden: Drum, made: Drum, tone_count: ToneCount, tolerance: Size) {
   require identical(made.outline, hidden.outline)
