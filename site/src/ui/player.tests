@@ -71,6 +71,15 @@ test "undoing, redoing and taking back a drag each ring the drum that's then lis
   expect strikes() == [pulled, "220 Hz, 350 Hz, 350 Hz", pulled, pulled]
 }
 
+test "Closest rings the drum that it brings back" {
+  set_time_limit(120s)
+  tab = open_page()
+  tab.type("Size", "680")
+  tab.type("Size", "400")
+  tab.click("Closest")
+  expect strikes()[2..] == ["194 Hz, 309 Hz, 309 Hz"]
+}
+
 test "taking hold of the rim stops a recital, which would cut off the hum" {
   tab = open_page()
   tab.click("Hear the mystery")

@@ -4,6 +4,7 @@ import storage
 import ../drum/code
 import ../drum/drum { Drum }
 import ../game/checks { Checks }
+import ../game/closest { ClosestDrums }
 import ../game/mysteries { Mystery, round_drum }
 import ../game/old_gifts
 import ../game/puzzle { Puzzle }
@@ -21,6 +22,10 @@ pub type Way = ordinary | by_ear
 live saved = storage.slot("progress", Progress {})
 live saved_by_ear = storage.slot("progress-by-ear", EarProgress {})
 live saved_switch = storage.slot("is-by-ear", false)
+live saved_closest = storage.slot("closest", ClosestDrums())
+
+// A notice that this couldn't be saved would give away that the drum had come closer.
+live saved_closest_by_ear = storage.slot("closest-by-ear", ClosestDrums(), shows_notice: false)
 
 pub fn checks_for(name: Str) -> Checks { @saved_by_ear.value.checks.get(name) else Checks() }
 
@@ -64,12 +69,30 @@ pub fn keep_drum(name: Str, way: Way, drum: Drum) {
   keep_place(name)
 }
 
+pub fn closest_for(puzzle: Puzzle, way: Way) -> Drum? {
+  match way {
+    :ordinary => @saved_closest.value.get(puzzle)
+    :by_ear => @saved_closest_by_ear.value.get(puzzle)
+  }
+}
+
+// The drum is compared with the newest saved one, so another tab's closer drum isn't lost.
+pub fn offer_closest(puzzle: Puzzle, way: Way, drum: Drum) {
+  match way {
+    :ordinary => @saved_closest.change(it => it.offer(puzzle, drum))
+    :by_ear => @saved_closest_by_ear.change(it => it.offer(puzzle, drum))
+  }
+}
+
 // Work that there was no room for is saved with this, whichever way it was played.
 pub fn keep_place(name: Str) {
   @saved.change(it => it.latest = name)
   if @saved_by_ear.has_failed {
     @saved_by_ear.change(_ => {})
   }
+
+  if @saved_closest.has_failed { @saved_closest.change(_ => {}) }
+  if @saved_closest_by_ear.has_failed { @saved_closest_by_ear.change(_ => {}) }
 }
 
 pub fn keep_way(way: Way) { @saved_switch.set(way == :by_ear) }

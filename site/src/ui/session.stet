@@ -46,6 +46,13 @@ pub live can_check = @bench.is_idle() and @is_unchecked
 // Passing through a match in the middle of a drag doesn't count, and by ear it takes a check.
 pub live is_matched = @bench.is_idle() and not @is_unchecked and @target.is_matched_by(@drum)
 
+live closest = progress.closest_for(@puzzle, @way)
+
+// By ear, this would tell whether each move had come closer, so it waits until the puzzle is won.
+pub live is_closest_withheld = @is_by_ear and not @is_solved
+pub live can_bring_back_closest = @bench.is_idle() and not @is_closest_withheld
+  and @closest is some(closest) and @target.is_closer(closest, @drum)
+
 task report_damaged_link {
   if router.query("drum") is not none and @gift is none {
     toasts.show(
@@ -54,6 +61,15 @@ task report_damaged_link {
       duration: 0s,
     )
   }
+}
+
+// This comes before `save_drum`, so a tab that follows this one finds the closest drum kept already.
+task keep_closest {
+  run while @bench.is_idle()
+  restart on @drum.outline, @closest, @load_count
+
+  if @closest is some(closest) and not @target.is_closer(@drum, closest) { return }
+  progress.offer_closest(@puzzle, @way, @drum)
 }
 
 task save_drum {
@@ -146,3 +162,7 @@ pub fn undo() { @bench.undo() }
 pub fn redo() { @bench.redo() }
 pub fn reshape(outline: Outline) { @bench.reshape(outline) }
 pub fn start_over() { reshape(round_drum().outline) }
+
+pub fn bring_back_closest() {
+  if @can_bring_back_closest and @closest is some(closest) { reshape(closest.outline) }
+}

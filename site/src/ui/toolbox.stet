@@ -4,6 +4,12 @@ import ../drum/shaping { Touch }
 import ./session
 
 pub view Toolbox() {
+  // The button is disabled by its own press, and would drop the focus.
+  fn bring_back_closest() {
+    Window.focus("steps")
+    session.bring_back_closest()
+  }
+
   <div class="toolbox">
     <div role="group" aria-label="Tools">
       for touch in Touch.all {
@@ -19,7 +25,7 @@ pub view Toolbox() {
         <Icon name={icons.pencil}/>"Draw"
       </button>
     </div>
-    <div role="group" aria-label="Steps">
+    <div id="steps" role="group" aria-label="Steps" tabindex="-1">
       <button class="plain" disabled={not session.bench.can_undo()} on.click={session.undo()}>
         <Icon name={icons.undo_2}/>"Undo"
       </button>
@@ -28,6 +34,14 @@ pub view Toolbox() {
       </button>
       <button class="plain" on.click={session.start_over()}>
         <Icon name={icons.circle}/>"Reset"
+      </button>
+      <button
+        class="plain"
+        title={if session.is_closest_withheld { "By ear, this waits until you've won." } else { none }}
+        disabled={not session.can_bring_back_closest}
+        on.click={bring_back_closest()}
+      >
+        <Icon name={icons.target}/>"Closest"
       </button>
     </div>
   </div>
