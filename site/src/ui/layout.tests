@@ -126,6 +126,16 @@ test "on a phone, every tone's Together is in reach while the gauges and the boa
   }
 }
 
+test "from 320 pixels up, every tool's name fits its button, and on a phone they share one row" {
+  set_time_limit(120s)
+  tab = open_page()
+  for width in widths() {
+    tab.resize(width, 740)
+    expect not tab.overflows_horizontally(css(".toolbox, .toolbox button"))
+    expect fit_together(tab, ".toolbox button", width, if width < 928 { 70 } else { 740 })
+  }
+}
+
 test "on a phone, Together, Check and the answer are all in view with the board" {
   set_time_limit(120s)
   (width, height) = each((320, 640), (375, 740))

@@ -31,7 +31,7 @@ button :global(svg) { width: 1.35rem; height: 1.35rem }
 .size input { flex: 1; margin: 0; accent-color: var(--ember) }
 
 @media (width < 58rem) {
-  .toolbox { flex-direction: row; gap: 0.25rem }
-  [role="group"] { flex: auto; grid-auto-flow: column; grid-auto-columns: 1fr }
+  .toolbox { flex-flow: row wrap; gap: 0.25rem }
+  [role="group"] { flex: auto; grid-auto-flow: column }
   button { width: auto; min-width: 2rem; font-size: 0.66rem }
 }
