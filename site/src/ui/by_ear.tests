@@ -167,3 +167,12 @@ test "by ear, a drum that's in tune looks and reads the same as one that isn't" 
   expect appearance(tabs[0]) != appearance(tabs[1])
   expect tabs[0].texts(css(".mystery h2")) == ["The gift"]
 }
+
+test "by ear, a move that comes closer looks and reads the same as one that goes further off" {
+  set_time_limit(180s)
+  tabs = [open_by_ear(round_gift(450)), open_page(round_gift(700))]
+  for size in ["450", "700", "500"] {
+    for tab in tabs { tab.type("Size", size) }
+    expect appearance(tabs[0]) == appearance(tabs[1])
+  }
+}

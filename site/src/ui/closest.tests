@@ -1,4 +1,5 @@
 // The page's Closest button.
+import random
 import test_tabs { BrowserTab, css, role }
 import ../drum/code
 import ../drum/shaping
@@ -183,4 +184,104 @@ test "a drum that was made by ear isn't the closest in ordinary play" {
   expect tab.is_disabled("Closest")
   set_sizes(tab, [400])
   expect size_after(tab, "Closest") == "600" and size_after(tab, "By ear") == "680"
+}
+
+test "if the closest drum can't be read, it starts again from the drum on the board" {
+  set_time_limit(120s)
+  (damaged, is_heard) = each((`{"codes":{"egg":"AAAA"}}`, true), ("not a save", false))
+  tab = open_page()
+  set_sizes(tab, [680, 400])
+  tab.store(:local, "closest", damaged, is_heard: is_heard)
+  if not is_heard { tab.reload() }
+  expect tab.value("Size") == "400" and tab.is_disabled("Closest")
+  set_sizes(tab, [300])
+  expect size_after(tab, "Closest") == "400"
+}
+
+test "a tab that has missed another's closer drum doesn't save over it" {
+  set_time_limit(120s)
+  tab = open_page()
+  missed = `{"codes":{"egg":"DRUM"}}`.replace("DRUM", round_code(680))
+  tab.store(:local, "closest", missed, is_heard: false)
+  set_sizes(tab, [640])
+  expect tab.stored(:local, "closest") == missed and size_after(tab, "Closest") == "680"
+}
+
+test "a closest drum that couldn't be saved still comes back, and is saved once there's room" {
+  set_time_limit(120s)
+  tab = open_page()
+  tab.set_storage_full(true)
+  set_sizes(tab, [680, 400])
+  expect size_after(tab, "Closest") == "680" and size_after(tab, "Undo") == "400"
+
+  tab.set_storage_full(false)
+  set_sizes(tab, [500])
+  tab.reload()
+  expect size_after(tab, "Closest") == "680"
+}
+
+test "by ear, a closest drum that couldn't be saved is saved once there's room" {
+  set_time_limit(120s)
+  tab = open_by_ear(round_gift(500))
+  tab.set_storage_full(true)
+  set_sizes(tab, [498])
+  tab.set_storage_full(false)
+  set_sizes(tab, [505])
+  tab.reload()
+  tab.click("Check my drum")
+  tab.click("Keep shaping")
+  expect size_after(tab, "Closest") == "498"
+}
+
+test "only ordinary play says that a closest drum couldn't be saved" {
+  set_time_limit(120s)
+  is_by_ear = each(false, true)
+  tab = if is_by_ear { open_by_ear() } else { open_page() }
+  tab.set_storage_full(true)
+  tab.visit(round_gift(500))
+  expect tab.screen().contains("couldn't be saved") == not is_by_ear
+}
+
+// `cents` is how far off the worst tone is.
+data Seen { cents: Int, rim: Text?, tones: List<Text> }
+
+fn seen_in(tab: BrowserTab) -> Seen {
+  gaps = tab.texts(css(".verdict")).filter_map(verdict => verdict.cut(' ').0.to_int())
+  Seen {
+    cents: gaps.max() else panic("a tone is out of tune"),
+    rim: tab.attribute(css(".board polygon.skin"), "points"),
+    tones: tab.texts(css(".yours")),
+  }
+}
+
+// The model is each mystery's first drum with the least cents, as the page drew and listed it.
+test "tabs that take turns at random always bring back each mystery's closest drum" {
+  set_time_limit(240s)
+  tabs = [open_page(), open_page()]
+  var rng = random.new(2), best = Map<Text, Seen>(), presses = 0
+  best["Mystery I"] = seen_in(tabs[0])
+  for _ in 0..30 {
+    tab = tabs[rng.below(2)]
+    mystery = tab.texts(css(".mystery h2"))[0]
+    match rng.below(8) {
+      0 => tab.reload()
+      1 => tab.click(if mystery == "Mystery I" { "Mystery II" } else { "Mystery I" })
+      2 => tab.press("ctrl+z")
+      3 | 4 if tab.is_enabled("Closest") => {
+        tab.click("Closest")
+        expect best.get(mystery) == seen_in(tab)
+        presses += 1
+      }
+      else => set_sizes(tab, [300 + rng.below(500)])
+    }
+
+    for each_tab in tabs {
+      shown = seen_in(each_tab)
+      edit closest = best.get_or_insert(each_tab.texts(css(".mystery h2"))[0], shown)
+      if shown.cents < closest.cents { closest = shown }
+      expect each_tab.is_enabled("Closest") == (closest.cents < shown.cents)
+    }
+  }
+
+  expect presses >= 3 and best.size == 2
 }
