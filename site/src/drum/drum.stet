@@ -19,7 +19,7 @@ pub type Drum { pub readonly outline: Outline, pub readonly modes: List<Mode> }
   // Its tones are always those of its own outline, with the scraps left out.
   claim identical(@modes, modes_of(Skin.inside(@outline).without_scraps()))
   claim @modes.size == mode_count
-  claim encloses_one_patch(@outline)
+  claim has_workable_size(@outline) and encloses_one_patch(@outline)
 
 // A line that meets itself fences off more than one patch, however small the others are. One that
 // doesn't can still have a waist that's too thin for any thread to pass through.

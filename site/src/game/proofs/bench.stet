@@ -44,6 +44,15 @@ pub fn undo_takes_back_a_reshaping(first: Bench, outline: Outline) -> ProofOnly<
   proof_only(if has_changed { identical(bench.drum, first.drum) })
 }
 
+// A drum that has been on the bench is never refused when it's put back, and has the same tones.
+pub fn reshaping_brings_back_a_drum(first: Bench, drum: Drum) -> ProofOnly<Bool> {
+  claim result
+
+  var bench = first
+  bench.reshape(drum.outline)
+  proof_only(bench.is_at_rest() and identical(bench.drum, drum))
+}
+
 pub fn redo_takes_back_an_undo(first: Bench) -> ProofOnly<Bool> {
   require first.is_idle() and first.can_undo()
   claim result
