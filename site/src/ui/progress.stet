@@ -91,8 +91,13 @@ pub fn keep_place(name: Str) {
     @saved_by_ear.change(_ => {})
   }
 
-  if @saved_closest.has_failed { @saved_closest.change(_ => {}) }
-  if @saved_closest_by_ear.has_failed { @saved_closest_by_ear.change(_ => {}) }
+  if @saved_closest.has_failed {
+    @saved_closest.change(_ => {})
+  }
+
+  if @saved_closest_by_ear.has_failed {
+    @saved_closest_by_ear.change(_ => {})
+  }
 }
 
 pub fn keep_way(way: Way) { @saved_switch.set(way == :by_ear) }

@@ -50,8 +50,11 @@ live closest = progress.closest_for(@puzzle, @way)
 
 // By ear, this would tell whether each move had come closer, so it waits until the puzzle is won.
 pub live is_closest_withheld = @is_by_ear and not @is_solved
-pub live can_bring_back_closest = @bench.is_idle() and not @is_closest_withheld
-  and @closest is some(closest) and @target.is_closer(closest, @drum)
+
+pub live can_bring_back_closest = @bench.is_idle()
+  and not @is_closest_withheld
+  and @closest is some(closest)
+  and @target.is_closer(closest, @drum)
 
 task report_damaged_link {
   if router.query("drum") is not none and @gift is none {
@@ -63,7 +66,7 @@ task report_damaged_link {
   }
 }
 
-// This comes before `save_drum`, so a tab that follows this one finds the closest drum kept already.
+// This comes before `save_drum`, so a tab that follows this one finds the drum kept already.
 task keep_closest {
   run while @bench.is_idle()
   restart on @drum.outline, @closest, @load_count

@@ -37,7 +37,9 @@ pub view Toolbox() {
       </button>
       <button
         class="plain"
-        title={if session.is_closest_withheld { "By ear, this waits until you've won." } else { none }}
+        title={
+          if session.is_closest_withheld { "By ear, this waits until you've won." } else { none }
+        }
         disabled={not session.can_bring_back_closest}
         on.click={bring_back_closest()}
       >
