@@ -39,3 +39,53 @@ README.md allows each of these, but a player could be hurt or surprised. The lik
 7. **Is the browser's storage safe enough?** When it was full, the page said so, and a reload lost the
    drum. When two tabs changed different mysteries within 10 ms, one drum usually went back to an
    earlier size with no notice. At 25 ms apart, none did, so one player is unlikely to meet that.
+
+## 2027-01-08, of commit 740f508: one bug
+
+I drove the built page in headless Chromium, and looked where the review above didn't. No real phone,
+loudspeaker or screen reader was tried.
+
+- **Size:** the shape after many small steps, Home, End and the page keys, taps on its track, Tab in the
+  middle of a drag, and letting go elsewhere.
+- **The pen:** 448 random polygons, blobs and scribbles, of which 328 were accepted. None panicked, listed
+  its tones out of order or took over a quarter of a second, and no refusal changed the drum.
+- **The keys:** Ctrl+Z on Size, with Caps Lock and on a Russian layout, Redo after Undo has lost the
+  focus, Escape in both dialogs, and 180 nudges at one place on the rim.
+- **Coming back:** Back with the browser's page cache off, after another tab's change or on a gift, and
+  links with a tracking tag or punctuation after them.
+- **Long play:** 450 changes with recitals among them left no wave sounding, and the heap near 5 MB.
+- **Screens:** phones on their side, and forced colors.
+
+### The bug: the arrow keys on Size change the drum's shape
+
+**Input.** On a first visit, put the focus on Size and press Left 200 times, from 600 to 400.
+
+**The right answer** is the round drum that dragging Size to 400 gives. Its rim is 200 from the middle
+all round, and it rings at 329, 523 and 523 Hz. Size should change only the size, however it's moved.
+The page's own tip is "Make it larger and every tone falls by the same step".
+
+**What the page did.** The drum became a rough square with a tab on each side, and its rim was from 189
+to 219 from the middle. It rang at 333, 528 and 528 Hz, which is 18 or 19 cents higher. That shape was
+saved with no notice, and dragging Size back to 600 kept it. It builds up with each press: after 20 the
+rim is 4 units out of round, and after 60 it's 12.
+
+**It can cost a match.** On Mystery V, start with the Clover's own outline, which matches at Size 620.
+(It has 120 points round the middle, at a radius of 295 − 135 sin 3θ. I put it in the saved progress.)
+Drag Size to 500, where all five tones are 365 to 369 cents high. Dragging back to 620 matches again.
+Pressing Right 120 times to reach 620 should too, but it left tone 1 48 cents low, with a tolerance of
+25. No size from 501 to 660 matched.
+
+### For the owner to decide
+
+The seven questions above are still open, and here are four more.
+
+1. **Should the board fit a phone that's on its side?** At 667 by 375 it's 584 pixels tall, so the whole
+   drum can't be seen with the gauges or Size. At 568 by 320 it fills the screen, and a swipe on it doesn't
+   scroll. Nor did one that was 4 pixels from the screen's edge, though one at 1 pixel did.
+2. **Should Size reach the largest drums?** Draw a square round the edge of the board. Size shows 900,
+   though the drum is larger. One press of Left raises every tone by about 210 cents, and Right doesn't
+   bring them back. Undo does.
+3. **Should the beads show in forced colors,** as with high contrast on Windows? They and their lines
+   vanish, and leave empty notches. The cents can still be read.
+4. **Should working on a gift lose your place on the shelf?** Choose Mystery II, and then change a gift's
+   drum. The plain address next opens on Mystery I. No drum is lost.
