@@ -4,7 +4,7 @@ import test_tabs { BrowserTab, css, role }
 import ../drum/code
 import ../drum/shaping
 import ../game/mysteries { round_drum }
-import ./hands { hold, open_by_ear, open_page, round_gift }
+import ./hands { hold, open_by_ear, open_page, point_at_size, round_gift }
 
 with test_tabs
 
@@ -46,10 +46,8 @@ test "the worst tone decides, and not how many are in tune" {
 
 // Takes hold of the slider at the first size and drags it through the rest, without letting go.
 fn slide_through(tab: BrowserTab, sizes: [Int]) {
-  thumb = 16.0
-  travel = tab.bounding_box("Size").width - thumb
   for i, size in sizes {
-    tab.point_at("Size", thumb / 2.0 + travel * F64(size - 200) / 700.0, 8.0)
+    point_at_size(tab, size)
     if i == 0 { tab.pointer_down() }
     expect tab.value("Size") == "{size}" and tab.is_disabled("Closest")
   }

@@ -1,6 +1,8 @@
 // Steps and questions that several files' page tests use.
 import test_tabs { BrowserTab, css, open_blank_tab }
 import ../drum/code
+import ../drum/outline { Outline }
+import ../drum/point { Point }
 import ../drum/shaping
 import ../game/mysteries { round_drum }
 
@@ -38,22 +40,28 @@ pub fn drag(tab: BrowserTab, path: [(Int, Int)]) {
   tab.pointer_up()
 }
 
-// The left, top, right and bottom of the drum that's drawn, to the nearest ten.
-pub fn extent(tab: BrowserTab, within: Str = ".board") -> List<Int> {
-  points = tab.attribute(css("{within} polygon.skin"), "points") else panic("a skin has points")
-  var xs = List<Int>(), ys = List<Int>()
-  for point in points.split(' ') {
-    (x, some(y)) = point.cut(',') else panic("a point has a comma")
-    xs.push(nearest_ten(x))
-    ys.push(nearest_ten(y))
-  }
-
-  [xs.min(), ys.min(), xs.max(), ys.max()].filter_map(edge => edge)
+// Points at that size on the slider's track.
+pub fn point_at_size(tab: BrowserTab, size: Int) {
+  thumb = 16.0
+  travel = tab.bounding_box("Size").width - thumb
+  tab.point_at("Size", thumb / 2.0 + travel * F64(size - 200) / 700.0, 8.0)
 }
 
-fn nearest_ten(text: Str) -> Int {
-  number = text.to_float() else panic("a coordinate is a number")
-  (number / 10.0).round().to_int_clamped() * 10
+// The outline of the drum that's drawn.
+pub fn rim(tab: BrowserTab, within: Str = ".board") -> Outline {
+  points = tab.attribute(css("{within} polygon.skin"), "points") else panic("a skin has points")
+  Outline.through(points.split(' ').list().map(point => {
+    (x, some(y)) = point.cut(',') else panic("a point has a comma")
+    Point(number_in(x), number_in(y))
+  }))
+}
+
+fn number_in(text: Str) -> F64 { text.to_float() else panic("it's a number") }
+
+// The left, top, right and bottom of the drum that's drawn, to the nearest ten.
+pub fn extent(tab: BrowserTab, within: Str = ".board") -> List<Int> {
+  (low, high) = rim(tab, within: within).bounds()
+  [low.x, low.y, high.x, high.y].map(edge => (edge / 10.0).round().to_int_clamped() * 10)
 }
 
 // By the formula for a rectangle, this one has 196, 292 and 327 Hz, and the Egg has much the same.

@@ -1,0 +1,98 @@
+// The Size slider.
+import test_tabs { BrowserTab, css }
+import ../drum/code
+import ../drum/outline { Outline, board_center }
+import ../drum/point { Point }
+import ../drum/shaping
+import ../game/mysteries { Mystery, round_drum }
+import ./hands { drag, open_by_ear, open_page, point_at_size, rim }
+
+with test_tabs
+
+fn press_on_size(tab: BrowserTab, key: Str, times: Int = 1) {
+  tab.focus("Size")
+  for _ in 0..times { tab.press(key) }
+}
+
+fn drag_size(tab: BrowserTab, from: Int, to: Int) {
+  point_at_size(tab, from)
+  tab.pointer_down()
+  point_at_size(tab, to)
+  tab.pointer_up()
+  expect tab.value("Size") == "{to}"
+}
+
+fn undo(tab: BrowserTab, times: Int = 1) {
+  for _ in 0..times { tab.press("ctrl+z") }
+}
+
+fn open_save(mystery: Mystery, outline: Outline) -> BrowserTab {
+  tab = open_page()
+  progress = `{"solved":[],"drums":{"NAME":"DRUM"},"latest":"NAME"}`.replace("NAME", mystery.name)
+  tab.store(:local, "progress", progress.replace("DRUM", code.encode(outline)), is_heard: false)
+  tab.reload()
+  tab
+}
+
+fn tones(tab: BrowserTab) -> Text { tab.texts(css(".yours")).join(", ") }
+
+fn is_round(tab: BrowserTab, radius: F64) -> Bool {
+  rim(tab).points.all(point => point.distance_to(board_center).is_near(radius, 0.5))
+}
+
+test "200 presses of Left leave the drum round, and each is a step to undo" {
+  set_time_limit(240s)
+  tab = open_page()
+  press_on_size(tab, "left", times: 200)
+  expect is_round(tab, 200.0) and tones(tab) == "329 Hz, 523 Hz, 523 Hz"
+  undo(tab)
+  expect tab.value("Size") == "401"
+}
+
+test "100 short drags leave the drum round" {
+  set_time_limit(360s)
+  tab = open_page()
+  for turn in 1..=100 { drag_size(tab, 602 - 2 * turn, 600 - 2 * turn) }
+  expect is_round(tab, 200.0) and tones(tab) == "329 Hz, 523 Hz, 523 Hz"
+}
+
+test "listening and checking between the presses leave the drum round" {
+  set_time_limit(240s)
+  tab = open_by_ear()
+  for _ in 0..20 {
+    press_on_size(tab, "left", times: 10)
+    tab.click("Hear yours")
+    tab.click("Check my drum")
+  }
+
+  expect rim(tab) == shaping.resized(round_drum().outline, 400.0) and is_round(tab, 200.0)
+  expect tab.texts(css(".count")) == ["20 checks"]
+}
+
+test "the Clover matches again when the keys bring it back to its size" {
+  set_time_limit(240s)
+  tab = open_save(:clover, Mystery.clover.outline())
+  tab.click("Keep shaping")
+  expect tab.value("Size") == "620"
+  tab.type("Size", "500")
+  press_on_size(tab, "right", times: 120)
+  expect tab.texts(css(".tally")) == ["5 of 5 in tune"]
+  expect tones(tab) == "290 Hz, 371 Hz, 372 Hz, 437 Hz, 523 Hz"
+}
+
+test "Size keeps a lobe that was tugged between presses, and the round drum once that's undone" {
+  set_time_limit(240s)
+  tab = open_page()
+  press_on_size(tab, "left", times: 20)
+  tab.click("Finger")
+  drag(tab, [(790, 500), (830, 500)])
+  tugged = rim(tab)
+  expect tugged.at(0).x > 820.0
+  press_on_size(tab, "right", times: 20)
+  expect rim(tab) == shaping.resized(tugged, tugged.span().round() + 20.0)
+
+  undo(tab, times: 21)
+  press_on_size(tab, "right", times: 20)
+  expect is_round(tab, 300.0) and tab.value("Size") == "600"
+  expect tones(tab) == "220 Hz, 350 Hz, 350 Hz"
+}
