@@ -144,3 +144,75 @@ test "undo and redo walk along a plain list of the drums that were made" (deeds:
     expect (bench.can_undo(), bench.can_redo()) == (current > 0, current < drums.size - 1)
   }
 }
+
+fn slide(edit bench: Bench, span: Int) {
+  bench.start_resizing()
+  bench.resize(F64(span))
+  bench.finish()
+}
+
+// Each point is within half a unit of where it would be if the first outline were scaled exactly.
+fn has_shape_of(outline: Outline, first: Outline, span: Int) -> Bool {
+  (middle, first_middle) = (outline.square_around().0, first.square_around().0)
+  for i, point in first.points {
+    exact = middle + (point - first_middle) * (F64(span) / first.span())
+    if outline.at(i).distance_to(exact) > 0.5 { return false }
+  }
+
+  outline.points.size == first.points.size
+}
+
+// None of these leaves the drum changed.
+type Pause = nothing | press | escape | refusal | undone_size | undone_tug | undo_and_redo
+
+fn pause(edit bench: Bench, kind: Pause) {
+  grip = copy bench.drum.outline.at(0)
+  match kind {
+    :nothing => {}
+    :press => {
+      bench.start_tug(grip, :palm)
+      bench.finish()
+    }
+    :escape => {
+      bench.start_resizing()
+      bench.resize(333.0)
+      bench.cancel()
+    }
+    :refusal => bench.reshape(bow_tie())
+    :undone_size => {
+      slide(edit bench, 333)
+      bench.undo()
+    }
+    :undone_tug => {
+      bench.start_tug(grip, :palm)
+      bench.move_to(grip + Point(20.0, 0.0))
+      bench.finish()
+      bench.undo()
+    }
+    :undo_and_redo => {
+      bench.undo()
+      bench.redo()
+    }
+  }
+}
+
+test "however Size is moved, a drum has the shape that one drag gives it" (
+  lobes: u8,
+  moves: [(i8, Pause); 8],
+) {
+  set_time_limit(120s)
+  first = Outline.around_center(angle => 120.0 + 20.0 * (F64(lobes % 6) * angle + 1.0).sin())
+  var bench = Bench(round_drum()), span = 250
+  bench.reshape(first)
+  for (change, kind) in moves {
+    span += Int(change) % 6
+    slide(edit bench, span)
+    pause(edit bench, kind)
+    expect has_shape_of(bench.drum.outline, first, span)
+  }
+
+  var once = Bench(Drum.of(first))
+  slide(edit once, 400)
+  slide(edit bench, 400)
+  expect bench.drum == once.drum
+}

@@ -72,3 +72,29 @@ pub fn undo_takes_back_a_redo(first: Bench) -> ProofOnly<Bool> {
   bench.undo()
   proof_only(identical(bench.drum, first.settled) and bench.has_steps_of(first))
 }
+
+// However often Size has been moved, and whether or not each move was kept, the next one gives just
+// what it would have given at first.
+pub fn many_resizings_are_as_one(first: Bench, moves: [(F64, Bool)], last: F64) -> ProofOnly<Bool> {
+  require first.is_idle()
+  claim result
+
+  var once = first, often = first
+  for (span, is_kept) in moves {
+    often.start_resizing()
+    often.resize(span)
+    if is_kept { often.finish() } else { often.cancel() }
+  }
+
+  once.start_resizing()
+  once.resize(last)
+  often.start_resizing()
+  often.resize(last)
+  proof_only(
+    if once.refused is none {
+      often.refused is none and identical(often.drum, once.drum)
+    } else {
+      often.refused is not none
+    }
+  )
+}
