@@ -83,6 +83,9 @@ fn Outline.signed_area(self) -> F64 {
 // The diameter of a circle that has the same area.
 pub fn Outline.span(self) -> F64 { 2.0 * (@signed_area().abs() / pi).sqrt() }
 
+// The span in whole units, as Size shows it.
+pub fn Outline.size(self) -> Int { @span().round().to_int_clamped() }
+
 // The direction that leads straight out of the drum at one of the points, with a length of 1.
 pub fn Outline.outward(self, index: Int) -> Point {
   along = @at(index + 1) - @at(index - 1)

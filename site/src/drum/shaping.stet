@@ -55,6 +55,11 @@ fn points_between(from: Point, to: Point, gap: F64) -> List<Point> {
   List.filled_by(pieces - 1, i => from.toward(to, F64(i + 1) / F64(pieces)))
 }
 
+// What Size makes of an outline. At its own size, that's the very outline.
+pub fn at_size(outline: Outline, size: Int) -> Outline {
+  if size == outline.size() { outline } else { resized(outline, F64(size)) }
+}
+
 // Keeps the shape, and gives it that span, or else the largest that fits on the board.
 pub fn resized(outline: Outline, span: F64) -> Outline {
   (low, high) = outline.bounds()

@@ -20,14 +20,20 @@ pub type Gesture =
 
 pub data Refused { outline: Outline, reason: Refusal }
 
+// What Undo and Redo bring back.
+data Version { drum: Drum, original: Outline }
+
 // `drum` follows a gesture as it goes, and `settled` is the drum from before the gesture began.
 // While an outline is refused, `drum` stays as the last one that was accepted.
+// `original` is the outline as it was last shaped by anything but Size. Size always scales that,
+// since an outline's points are rounded, and scaling a scaled one would add up the errors.
 pub type Bench {
   pub readonly drum: Drum,
   pub readonly settled: Drum,
+  original: Outline,
   pub readonly gesture: Gesture = :idle,
   pub readonly refused: Refused? = none,
-  history: History<Drum>,
+  history: History<Version>,
 }
   // Between gestures, the drum that's heard and scored is the one that's saved.
   claim if @gesture is :idle { identical(@drum, @settled) }
@@ -37,7 +43,8 @@ pub fn Bench.new(drum: Drum) -> Bench {
   claim identical(result.drum, drum) and result.is_at_rest()
   claim not result.can_undo() and not result.can_redo()
 
-  Bench { drum, settled: drum, history: History<Drum>.new(max_steps: max_undo_steps) }
+  history = History<Version>.new(max_steps: max_undo_steps)
+  Bench { drum, settled: drum, original: drum.outline, history }
 }
 
 pub fn Bench.is_idle(self) -> Bool { @gesture is :idle }
@@ -48,7 +55,9 @@ spec fn Bench.is_at_rest(self) -> Bool { @is_idle() and @refused is none }
 
 // Nothing has changed that taking back the gesture, undoing or redoing would lead to.
 spec fn Bench.has_steps_of(self, other: Bench) -> Bool {
-  identical(@settled, other.settled) and identical(@history, other.history)
+  identical(@settled, other.settled)
+    and identical(@original, other.original)
+    and identical(@history, other.history)
 }
 
 // Every new outline comes through here.
@@ -80,7 +89,7 @@ pub fn Bench.start_drawing(edit self, from: Point) { @start(:drawing([on_board(f
 fn Bench.start(edit self, take gesture: Gesture) {
   claim identical(@drum, old @drum) and identical(@settled, old @drum)
 
-  @settle()
+  if not @is_idle() { @settle() }
   @gesture = gesture
   @refused = none
 }
@@ -112,14 +121,14 @@ pub fn Bench.start_resizing(edit self) {
   @start(:sizing)
 }
 
-pub fn Bench.resize(edit self, span: F64) {
+pub fn Bench.resize(edit self, size: Int) {
   claim @has_steps_of(old self) and identical(@gesture, old @gesture)
   claim if @refused is not none { identical(@drum, old @drum) }
 
   // The rest of a drag that has been taken back does nothing.
   claim if old @is_idle() { identical(self, old self) }
 
-  if @gesture is :sizing { @propose(shaping.resized(@settled.outline, span)) }
+  if @gesture is :sizing { @propose(shaping.at_size(@original, size)) }
 }
 
 // Ends the gesture, and keeps what it has made. A refusal stays, so that it can be read.
@@ -132,8 +141,12 @@ pub fn Bench.finish(edit self) {
 }
 
 fn Bench.settle(edit self) {
-  before = replace(edit @settled, @drum)
-  if @drum.outline != before.outline { @history.record(before) }
+  before = Version { drum: replace(edit @settled, @drum), original: @original }
+  if @drum.outline != before.drum.outline {
+    @history.record(before)
+    if @gesture is not :sizing { @original = @drum.outline }
+  }
+
   @gesture = :idle
 }
 
@@ -164,7 +177,8 @@ pub fn Bench.undo(edit self) {
 
   was_idle = @is_idle()
   @cancel()
-  if was_idle and @history.undo(edit @settled) { @drum = @settled }
+  var version = Version { drum: @settled, original: @original }
+  if was_idle and @history.undo(edit version) { @bring_back(version) }
 }
 
 // In the middle of a gesture, this takes that back first.
@@ -173,5 +187,12 @@ pub fn Bench.redo(edit self) {
   claim if not old @can_redo() { @has_steps_of(old self) }
 
   @cancel()
-  if @history.redo(edit @settled) { @drum = @settled }
+  var version = Version { drum: @settled, original: @original }
+  if @history.redo(edit version) { @bring_back(version) }
+}
+
+fn Bench.bring_back(edit self, version: Version) {
+  @drum = version.drum
+  @settled = version.drum
+  @original = version.original
 }

@@ -81,7 +81,7 @@ test "after any steps in any order, undoing everything gives the first drum" (st
       :draw(x, y) => bench.start_drawing(place(x, y))
       :move(x, y) => bench.move_to(place(x, y))
       :start_resizing => bench.start_resizing()
-      :resize(span) => bench.resize(F64(span))
+      :resize(span) => bench.resize(span)
       :finish => bench.finish()
       :cancel => bench.cancel()
       :undo => bench.undo()
@@ -109,7 +109,7 @@ type Deed = reshape | resize | be_refused | press | escape | undo_midway | redo_
 
 // Returns whether it should have made a new drum. Each `turn` gives another size.
 fn perform(edit bench: Bench, deed: Deed, turn: Int) -> Bool {
-  span = 200.0 + 4.0 * F64(turn)
+  span = 200 + 4 * turn
   if deed is :resize | :escape | :undo_midway | :redo_midway {
     bench.start_resizing()
     bench.resize(span)
@@ -117,7 +117,7 @@ fn perform(edit bench: Bench, deed: Deed, turn: Int) -> Bool {
 
   if deed is :press { bench.start_tug(Point {}, :palm) }
   match deed {
-    :reshape => bench.reshape(Outline.circle(span / 2.0))
+    :reshape => bench.reshape(Outline.circle(F64(span) / 2.0))
     :be_refused => bench.reshape(bow_tie())
     :resize | :press => bench.finish()
     :escape => bench.cancel()
@@ -147,7 +147,7 @@ test "undo and redo walk along a plain list of the drums that were made" (deeds:
 
 fn slide(edit bench: Bench, span: Int) {
   bench.start_resizing()
-  bench.resize(F64(span))
+  bench.resize(span)
   bench.finish()
 }
 
@@ -175,7 +175,7 @@ fn pause(edit bench: Bench, kind: Pause) {
     }
     :escape => {
       bench.start_resizing()
-      bench.resize(333.0)
+      bench.resize(333)
       bench.cancel()
     }
     :refusal => bench.reshape(bow_tie())

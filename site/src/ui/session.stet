@@ -154,7 +154,7 @@ pub fn finish() {
 }
 
 pub fn start_resizing() { @bench.start_resizing() }
-pub fn resize(span: F64) { @bench.resize(span) }
+pub fn resize(size: Int) { @bench.resize(size) }
 
 pub fn end_resizing(is_interrupted: Bool) {
   if @bench.gesture is not :sizing { return }

@@ -60,10 +60,10 @@ pub view SizeSlider() {
   // This lasts until the slider is let go, even if the resizing has been taken back.
   var is_sliding = false
 
-  fn slide(span: Int) {
+  fn slide(size: Int) {
     if not @is_sliding { session.start_resizing() }
     @is_sliding = true
-    session.resize(F64(span))
+    session.resize(size)
   }
 
   fn release(is_interrupted: Bool = false) {
@@ -78,7 +78,7 @@ pub view SizeSlider() {
       type="range"
       min="200"
       max="900"
-      value={session.drum.outline.span().round().to_int_clamped()}
+      value={session.drum.outline.size()}
       on.input={slide(value)}
       on.change={release()}
       on.pointerup={release()}

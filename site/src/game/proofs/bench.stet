@@ -75,14 +75,16 @@ pub fn undo_takes_back_a_redo(first: Bench) -> ProofOnly<Bool> {
 
 // However often Size has been moved, and whether or not each move was kept, the next one gives just
 // what it would have given at first.
-pub fn many_resizings_are_as_one(first: Bench, moves: [(F64, Bool)], last: F64) -> ProofOnly<Bool> {
+pub fn many_resizings_are_as_one(first: Bench, moves: [(Int, Bool)], last: Int) -> ProofOnly<Bool> {
   require first.is_idle()
   claim result
 
   var once = first, often = first
-  for (span, is_kept) in moves {
+  for (size, is_kept) in moves {
+    invariant often.is_idle() and identical(often.original, first.original)
+
     often.start_resizing()
-    often.resize(span)
+    often.resize(size)
     if is_kept { often.finish() } else { often.cancel() }
   }
 
