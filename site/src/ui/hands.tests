@@ -40,6 +40,12 @@ pub fn drag(tab: BrowserTab, path: [(Int, Int)]) {
   tab.pointer_up()
 }
 
+// Presses a key and lets it repeat, to act that many times in all, without letting go.
+pub fn hold_key(tab: BrowserTab, key: Str, times: Int) {
+  tab.key_down(key)
+  for _ in 1..times { tab.key_repeat(key) }
+}
+
 // Points at that size on the slider's track.
 pub fn point_at_size(tab: BrowserTab, size: Int) {
   thumb = 16.0

@@ -5,7 +5,7 @@ import ../drum/outline { Outline, board_center }
 import ../drum/point { Point }
 import ../drum/shaping
 import ../game/mysteries { Mystery, round_drum }
-import ./hands { drag, open_by_ear, open_page, point_at_size, rim }
+import ./hands { drag, hold_key, open_by_ear, open_page, point_at_size, rim }
 
 with test_tabs
 
@@ -95,4 +95,44 @@ test "Size keeps a lobe that was tugged between presses, and the round drum once
   press_on_size(tab, "right", times: 20)
   expect is_round(tab, 300.0) and tab.value("Size") == "600"
   expect tones(tab) == "220 Hz, 350 Hz, 350 Hz"
+}
+
+test "a held key is one step, so Undo still reaches the drums from before it" {
+  set_time_limit(240s)
+  tab = open_page()
+  drag(tab, [(800, 500), (900, 500)])
+  tugged = rim(tab)
+  tab.type("Size", "400")
+  hold_key(tab, "right", 111)
+  tab.key_up("right")
+  expect tab.value("Size") == "511"
+
+  undo(tab)
+  expect tab.value("Size") == "400"
+  undo(tab)
+  expect rim(tab) == tugged
+  undo(tab)
+  expect rim(tab) == round_drum().outline and tab.is_disabled("Undo")
+}
+
+test "the sizes that a held key passes don't count for Closest, and Escape ends what it does" {
+  set_time_limit(240s)
+  tab = open_page()
+  tab.focus("Size")
+  hold_key(tab, "right", 200)
+  expect tab.value("Size") == "800" and tab.is_disabled("Closest")
+  tab.key_up("right")
+  tab.click("Closest")
+  expect tab.value("Size") == "600"
+
+  tab.focus("Size")
+  hold_key(tab, "right", 50)
+  expect tab.value("Size") == "650"
+  tab.press("escape")
+  for _ in 0..3 { tab.key_repeat("right") }
+  expect tab.value("Size") == "600" and rim(tab) == round_drum().outline
+  tab.key_up("right")
+  expect tab.value("Size") == "600"
+  tab.press("right")
+  expect tab.value("Size") == "601"
 }
