@@ -1,0 +1,74 @@
+// Every key that changes the drum is one gesture for as long as it's held.
+import test_tabs { BrowserTab, css, role }
+import ./hands { drag, hold_key, open_page, rim, round_gift }
+
+with test_tabs
+
+const shaping_keys: List<(Text, Text)> = [
+  ("Size", "left"),
+  ("Size", "right"),
+  ("Size", "up"),
+  ("Size", "down"),
+  ("Size", "pageup"),
+  ("Size", "pagedown"),
+  ("Size", "home"),
+  ("Size", "end"),
+  ("The rim", "up"),
+  ("The rim", "down"),
+]
+
+type Ending = let_go | lose_focus | escape | undo
+
+fn saved(tab: BrowserTab) -> List<Text?> {
+  [tab.stored(:local, "progress"), tab.stored(:local, "closest")]
+}
+
+test "a held key saves nothing on the way, and is one step, or none if it's taken back" {
+  set_time_limit(240s)
+  (control, key) = shaping_keys[each(0..shaping_keys.size)]
+  tab = open_page()
+  drag(tab, [(800, 500), (780, 500)])
+  first = rim(tab)
+  for ending in Ending.all {
+    before = saved(tab)
+    tab.focus(control)
+    hold_key(tab, key, 2)
+    tab.press("shift")
+    tab.key_repeat(key)
+    held = rim(tab)
+    expect held != first and saved(tab) == before and tab.is_disabled("Closest")
+
+    match ending {
+      :let_go => tab.key_up(key)
+      :lose_focus => tab.focus("Reset")
+      :escape => tab.press("escape")
+      :undo => tab.press("ctrl+z")
+    }
+
+    is_kept = ending is :let_go | :lose_focus
+    expect (saved(tab) != before) == is_kept
+    if ending != :let_go {
+      tab.focus(control)
+      tab.key_repeat(key)
+      tab.key_up(key)
+    }
+
+    expect rim(tab) == if is_kept { held } else { first }
+    if is_kept { tab.press("ctrl+z") }
+    expect rim(tab) == first
+  }
+
+  tab.press("ctrl+z")
+  expect tab.value("Size") == "600" and tab.is_disabled("Undo")
+}
+
+test "a held key only wins once it's let go" {
+  set_time_limit(120s)
+  (control, key) = each(("Size", "right"), ("The rim", "up"))
+  tab = open_page(round_gift(610))
+  tab.focus(control)
+  hold_key(tab, key, 5)
+  expect tab.texts(css(".tally")) == ["5 of 5 in tune"] and tab.count(css(".glazed, dialog")) == 0
+  tab.key_up(key)
+  expect tab.count(role(:dialog)) == 1
+}
