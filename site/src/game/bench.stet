@@ -17,6 +17,7 @@ pub type Gesture =
   | tugging(from: Point, held: Int, touch: Touch)
   | drawing(stroke: List<Point>)
   | sizing
+  | nudging
 
 pub data Refused { outline: Outline, reason: Refusal }
 
@@ -88,6 +89,7 @@ pub fn Bench.start_drawing(edit self, from: Point) { @start(:drawing([on_board(f
 
 fn Bench.start(edit self, take gesture: Gesture) {
   claim identical(@drum, old @drum) and identical(@settled, old @drum)
+  claim if old @is_idle() { @has_steps_of(old self) }
 
   if not @is_idle() { @settle() }
   @gesture = gesture
@@ -111,7 +113,7 @@ pub fn Bench.move_to(edit self, place: Point) {
       next = on_board(place)
       if next.distance_to(stroke[stroke.size - 1]) >= stroke_step { stroke.push(next) }
     }
-    :idle | :sizing => {}
+    :idle | :sizing | :nudging => {}
   }
 }
 
@@ -129,6 +131,20 @@ pub fn Bench.resize(edit self, size: Int) {
   claim if old @is_idle() { identical(self, old self) }
 
   if @gesture is :sizing { @propose(shaping.at_size(@original, size)) }
+}
+
+pub fn Bench.start_nudging(edit self) { @start(:nudging) }
+
+// Tugs one point of the rim, from where the last nudge left it.
+pub fn Bench.nudge(edit self, held: Int, touch: Touch, to: Point) {
+  claim @has_steps_of(old self) and identical(@gesture, old @gesture)
+  claim if @refused is not none { identical(@drum, old @drum) }
+
+  // The rest of a hold that has been taken back does nothing.
+  claim if old @is_idle() { identical(self, old self) }
+
+  if @gesture is not :nudging { return }
+  @propose(shaping.tugged(@drum.outline, held, touch, on_board(to) - @drum.outline.at(held)))
 }
 
 // Ends the gesture, and keeps what it has made. A refusal stays, so that it can be read.

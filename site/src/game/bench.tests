@@ -65,6 +65,8 @@ type Step =
   | move(u8, u8)
   | start_resizing
   | resize(u8)
+  | start_nudging
+  | nudge(u8, u8)
   | finish
   | cancel
   | undo
@@ -82,6 +84,8 @@ test "after any steps in any order, undoing everything gives the first drum" (st
       :move(x, y) => bench.move_to(place(x, y))
       :start_resizing => bench.start_resizing()
       :resize(span) => bench.resize(span)
+      :start_nudging => bench.start_nudging()
+      :nudge(x, y) => bench.nudge(0, :palm, place(x, y))
       :finish => bench.finish()
       :cancel => bench.cancel()
       :undo => bench.undo()

@@ -4,6 +4,7 @@ import ../drum/point { Point }
 import ../drum/shaping { shares_of_tug }
 import ../game/bench { Refused }
 import ./advice { AdviceArrow }
+import ./held_key
 import ./input
 import ./pottery { Pot, svg_points }
 import ./session
@@ -29,6 +30,8 @@ pub view Board() {
       on.pointercancel={input.release(event, is_interrupted: true)}
       on.pointerleave={input.leave()}
       on.keydown={input.press_key(event)}
+      on.keyup={held_key.release(event)}
+      on.blur={held_key.let_go()}
     >
       if session.bench.refused is some(refused) { <RefusedOutline refused={refused}/> }
       if session.bench.gesture is :drawing(stroke) {

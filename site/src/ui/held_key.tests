@@ -1,6 +1,6 @@
 // Every key that changes the drum is one gesture for as long as it's held.
 import test_tabs { BrowserTab, css, role }
-import ./hands { drag, hold_key, open_page, rim, round_gift }
+import ./hands { drag, extent, hold, hold_key, move_to, open_page, rim, round_gift }
 
 with test_tabs
 
@@ -35,8 +35,8 @@ test "a held key saves nothing on the way, and is one step, or none if it's take
     hold_key(tab, key, 2)
     tab.press("shift")
     tab.key_repeat(key)
-    held = rim(tab)
-    expect held != first and saved(tab) == before and tab.is_disabled("Closest")
+    last = rim(tab)
+    expect last != first and saved(tab) == before and tab.is_disabled("Closest")
 
     match ending {
       :let_go => tab.key_up(key)
@@ -53,7 +53,7 @@ test "a held key saves nothing on the way, and is one step, or none if it's take
       tab.key_up(key)
     }
 
-    expect rim(tab) == if is_kept { held } else { first }
+    expect rim(tab) == if is_kept { last } else { first }
     if is_kept { tab.press("ctrl+z") }
     expect rim(tab) == first
   }
@@ -64,11 +64,40 @@ test "a held key saves nothing on the way, and is one step, or none if it's take
 
 test "a held key only wins once it's let go" {
   set_time_limit(120s)
-  (control, key) = each(("Size", "right"), ("The rim", "up"))
+  (control, key, times) = each(("Size", "right", 5), ("The rim", "up", 3))
   tab = open_page(round_gift(610))
   tab.focus(control)
-  hold_key(tab, key, 5)
+  hold_key(tab, key, times)
   expect tab.texts(css(".tally")) == ["5 of 5 in tune"] and tab.count(css(".glazed, dialog")) == 0
   tab.key_up(key)
   expect tab.count(role(:dialog)) == 1
+}
+
+test "presses that overlap are separate steps, and letting go of the first doesn't end the second" {
+  set_time_limit(120s)
+  tab = open_page()
+  tab.focus("Size")
+  hold_key(tab, "right", 5)
+  hold_key(tab, "left", 1)
+  tab.key_up("right")
+  tab.key_repeat("left")
+  tab.key_up("left")
+  for size in ["603", "605", "600"] {
+    expect tab.value("Size") == size
+    tab.press("ctrl+z")
+  }
+}
+
+test "a key whose hold was taken back has no part in a tug that follows" {
+  set_time_limit(120s)
+  tab = open_page()
+  tab.focus("The rim")
+  hold_key(tab, "up", 2)
+  tab.press("escape")
+  hold(tab, [(200, 500), (150, 500)])
+  tab.key_repeat("up")
+  tab.key_up("up")
+  move_to(tab, 100, 500)
+  tab.pointer_up()
+  expect extent(tab) == [100, 200, 800, 800]
 }

@@ -2,6 +2,7 @@
 import ../drum/grid
 import ../drum/outline { board_center, board_size, on_board }
 import ../drum/point { Point }
+import ./held_key
 import ./player
 import ./session
 
@@ -22,6 +23,7 @@ pub var hand: Point? = session.drum.outline.at(0)
 pub var spot = board_center
 
 pub live is_drawing_by_keys = session.bench.gesture is :drawing(_) and @gripping_pointer is none
+live is_nudging = session.bench.gesture is :nudging
 live is_free = session.bench.is_idle() or @is_drawing_by_keys
 
 fn place_of(event: PointerEvent) -> Point { Point(event.x, event.y) * (board_size / event.width) }
@@ -76,13 +78,13 @@ pub fn release(event: PointerEvent, is_interrupted: Bool = false) {
 pub fn leave() { @hand = none }
 
 pub fn press_key(event: KeyEvent) {
-  if not @is_free or event.alt or event.ctrl or event.meta { return }
+  if not (@is_free or @is_nudging) or event.alt or event.ctrl or event.meta { return }
 
   match event.key {
-    "ArrowLeft" => press_arrow(Point(-1.0, 0.0), event.shift)
-    "ArrowRight" => press_arrow(Point(1.0, 0.0), event.shift)
-    "ArrowUp" => press_arrow(Point(0.0, -1.0), event.shift)
-    "ArrowDown" => press_arrow(Point(0.0, 1.0), event.shift)
+    "ArrowLeft" => press_arrow(Point(-1.0, 0.0), event)
+    "ArrowRight" => press_arrow(Point(1.0, 0.0), event)
+    "ArrowUp" => press_arrow(Point(0.0, -1.0), event)
+    "ArrowDown" => press_arrow(Point(0.0, 1.0), event)
     "Enter" if @is_drawing_by_keys => {
       draw_to(@spot)
       session.finish()
@@ -95,22 +97,21 @@ pub fn press_key(event: KeyEvent) {
   event.prevent_default()
 }
 
-fn press_arrow(direction: Point, has_shift: Bool) {
+fn press_arrow(direction: Point, event: KeyEvent) {
   held = if @hand is some(place) { session.drum.outline.nearest_to(place) } else { 0 }
-  if session.has_pen or has_shift {
+  if session.has_pen or event.shift {
     @spot = on_board(@spot + direction * grid.spacing)
   } else if direction.x == 0.0 {
-    nudge(held, -direction.y * key_nudge)
+    if held_key.press(event, () => session.start_nudging()) and @is_nudging {
+      nudge(held, -direction.y * key_nudge)
+    }
   } else {
     @hand = session.drum.outline.at(held + if direction.x > 0.0 { key_stride } else { -key_stride })
   }
 }
 
 fn nudge(held: Int, distance: F64) {
-  from = session.drum.outline.at(held)
-  to = from + session.drum.outline.outward(held) * distance
-  session.start_tug(from)
-  session.move_to(to)
-  session.finish()
+  to = session.drum.outline.at(held) + session.drum.outline.outward(held) * distance
+  session.nudge(held, to)
   @hand = to
 }

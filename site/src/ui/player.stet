@@ -123,7 +123,7 @@ task follow_pair {
   sound_pair()
 }
 
-live is_being_shaped = session.bench.gesture is :tugging(_, _, _) | :sizing
+live is_being_shaped = session.bench.gesture is :tugging(_, _, _) | :sizing | :nudging
 var followed_loads = 0
 
 // A change to the drum cuts off whatever was sounding, so an old outline is never heard. The drum

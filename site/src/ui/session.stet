@@ -161,6 +161,14 @@ pub fn end_resizing(is_interrupted: Bool) {
   if is_interrupted { @bench.cancel() } else { @bench.finish() }
 }
 
+pub fn start_nudging() { @bench.start_nudging() }
+pub fn nudge(held: Int, to: Point) { @bench.nudge(held, @touch, to) }
+
+// If the key's gesture was taken back, a pointer may have begun another since.
+pub fn end_hold() {
+  if @bench.gesture is :sizing | :nudging { @bench.finish() }
+}
+
 pub fn undo() { @bench.undo() }
 pub fn redo() { @bench.redo() }
 pub fn reshape(outline: Outline) { @bench.reshape(outline) }

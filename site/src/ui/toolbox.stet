@@ -1,6 +1,7 @@
 // The tools beside the board, and the slider under it.
 import icons { Icon }
 import ../drum/shaping { Touch }
+import ./held_key
 import ./session
 
 pub view Toolbox() {
@@ -56,6 +57,22 @@ view Bump(width: F64) {
   </svg>
 }
 
+const smallest = 200
+const largest = 900
+
+fn size_after(key: Str, size: Int) -> Int? {
+  page = (largest - smallest) / 10
+  match key {
+    "ArrowLeft" | "ArrowDown" => max(size - 1, smallest)
+    "ArrowRight" | "ArrowUp" => min(size + 1, largest)
+    "PageDown" => max(size - page, smallest)
+    "PageUp" => min(size + page, largest)
+    "Home" => smallest
+    "End" => largest
+    else => none
+  }
+}
+
 pub view SizeSlider() {
   // This lasts until the slider is let go, even if the resizing has been taken back.
   var is_sliding = false
@@ -71,18 +88,28 @@ pub view SizeSlider() {
     session.end_resizing(is_interrupted)
   }
 
+  // Left to itself, a slider would report each repeat of a key as a finished change.
+  fn press_key(event: KeyEvent) {
+    size = size_after(event.key, session.drum.outline.size()) else return
+    event.prevent_default()
+    if held_key.press(event, () => session.start_resizing()) { session.resize(size) }
+  }
+
   <label class="size">
     "Size"
     // A slider that's let go where it began sends no change, so the pointer's events end it too.
     <input
       type="range"
-      min="200"
-      max="900"
+      min={smallest}
+      max={largest}
       value={session.drum.outline.size()}
       on.input={slide(value)}
       on.change={release()}
       on.pointerup={release()}
       on.pointercancel={release(is_interrupted: true)}
+      on.keydown={press_key(event)}
+      on.keyup={held_key.release(event)}
+      on.blur={held_key.let_go()}
     />
   </label>
 }

@@ -19,6 +19,19 @@ pub fn cancel_takes_back_a_tug(
   proof_only(identical(bench.drum, first.drum) and bench.has_steps_of(started))
 }
 
+// Whichever gesture is begun, the earlier steps are all still there, and there's no new one.
+pub fn beginning_keeps_the_steps(first: Bench, from: Point, touch: Touch) -> ProofOnly<Bool> {
+  require first.is_idle()
+  claim result
+
+  var tugging = first, drawing = first, sizing = first, nudging = first
+  tugging.start_tug(from, touch)
+  drawing.start_drawing(from)
+  sizing.start_resizing()
+  nudging.start_nudging()
+  proof_only(every bench in [tugging, drawing, sizing, nudging] { bench.has_steps_of(first) })
+}
+
 // A gesture that changes the outline is one step to undo, and any other gesture is none.
 pub fn undo_takes_back_a_gesture(first: Bench) -> ProofOnly<Bool> {
   claim result
