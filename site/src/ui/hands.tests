@@ -50,7 +50,12 @@ pub fn hold_key(tab: BrowserTab, key: Str, times: Int) {
 pub fn point_at_size(tab: BrowserTab, size: Int) {
   thumb = 16.0
   travel = tab.bounding_box("Size").width - thumb
-  tab.point_at("Size", thumb / 2.0 + travel * F64(size - 200) / 700.0, 8.0)
+  (low, high) = (limit_of_size(tab, "min"), limit_of_size(tab, "max"))
+  tab.point_at("Size", thumb / 2.0 + travel * (F64(size) - low) / (high - low), 8.0)
+}
+
+fn limit_of_size(tab: BrowserTab, name: Str) -> F64 {
+  number_in(tab.attribute("Size", name) else panic("a slider has limits"))
 }
 
 // The outline of the drum that's drawn.

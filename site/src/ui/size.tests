@@ -136,3 +136,40 @@ test "the sizes that a held key passes don't count for Closest, and Escape ends 
   tab.press("right")
   expect tab.value("Size") == "601"
 }
+
+fn cents_off(tab: BrowserTab) -> List<Int> {
+  tab.texts(css(".verdict")).filter_map(verdict => verdict.cut(' ').0.to_int())
+}
+
+test "Size shows a drum that fills the board, moves it by one, and can fill the board again" {
+  set_time_limit(120s)
+  tab = open_page()
+  tab.click("Draw")
+  drag(tab, [(50, 50), (950, 50), (950, 950), (50, 950), (50, 60)])
+  expect tab.value("Size") == "1015" and tones(tab) == "136 Hz, 214 Hz, 214 Hz"
+  (square, before) = (rim(tab), cents_off(tab))
+
+  press_on_size(tab, "left")
+  expect tab.value("Size") == "1014" and before.size == 3
+  for i, cents in cents_off(tab) { expect (cents - before[i]).abs() <= 3 }
+
+  drag_size(tab, 1014, 600)
+  press_on_size(tab, "end")
+  expect tab.value("Size") == "1015" and rim(tab) == square
+  press_on_size(tab, "right")
+  undo(tab)
+  expect tab.value("Size") == "600"
+}
+
+test "Size shows a very small drum, and moves it by one until it would be refused" {
+  set_time_limit(120s)
+  tab = open_save(:egg, Outline.circle(92.5))
+  expect tab.value("Size") == "185" and tab.texts(css(".yours"))[0] == "708 Hz"
+  press_on_size(tab, "right")
+  expect tab.value("Size") == "186" and tab.texts(css(".yours"))[0] == "704 Hz"
+
+  press_on_size(tab, "left", times: 8)
+  expect tab.value("Size") == "181" and tab.has_text(css(".caption"), "too little skin")
+  press_on_size(tab, "right")
+  expect tab.value("Size") == "182"
+}
