@@ -28,6 +28,35 @@ test "resizing keeps the shape, and keeps it on the board" {
   expect resized(tile, tile.span() * 9.0) == rectangle(50, 50, 900, 600)
 }
 
+// Rounding moves a thin outline's size the most, and above all if its sides are long and level.
+test "an outline takes exactly the size that's asked for, or else fills the board" (
+  length: u8,
+  width: u8,
+  is_drawn: Bool,
+  is_bent: Bool,
+) {
+  (right, bottom) = (400 + 2 * Int(length), 112 + Int(width) / 4)
+  corners = if is_bent {
+    polygon([(60, 100), (right, 100), (right, bottom), (75, bottom), (75, 700), (60, 700)])
+  } else {
+    polygon([(60, 100), (right, 100), (right, bottom + 20), (60, bottom + 20)])
+  }
+
+  first = if is_drawn { smoothed(corners) } else { corners }
+  (middle, extent) = first.square_around()
+  for size in first.size() - 20..first.size() + 20 {
+    sized = at_size(first, size)
+    scale = min(F64(size) / first.span(), 900.0 / extent)
+    expect sized.span().is_near(scale * first.span(), 1.0)
+    if scale * extent < 900.0 { expect sized.span().is_near(F64(size), 0.5) }
+    if size == first.size() { continue }
+
+    // The drum may have been moved, to keep it on the board.
+    shift = sized.square_around().0 - middle * scale
+    for i, point in first.points { expect sized.at(i).distance_to(point * scale + shift) <= 0.5 }
+  }
+}
+
 test "a circle drawn by hand is closed, whether it stops short or runs on" {
   turns = each(0.93, 1.0, 1.01, 1.15)
   stroke = List.filled_by(100, i => {

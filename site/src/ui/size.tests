@@ -3,6 +3,7 @@ import test_tabs { BrowserTab, css }
 import ../drum/code
 import ../drum/outline { Outline, board_center }
 import ../drum/point { Point }
+import ../drum/shapes { polygon, rectangle }
 import ../drum/shaping
 import ../game/mysteries { Mystery, round_drum }
 import ./hands { drag, hold_key, open_by_ear, open_page, point_at_size, rim }
@@ -172,4 +173,36 @@ test "Size shows a very small drum, and moves it by one until it would be refuse
   expect tab.value("Size") == "181" and tab.has_text(css(".caption"), "too little skin")
   press_on_size(tab, "right")
   expect tab.value("Size") == "182"
+}
+
+// The largest drum, a nearly square one, a thin one, and a whisker that only just holds its knots.
+fn odd_drums() -> List<Outline> {
+  [
+    rectangle(50, 50, 900, 900),
+    rectangle(60, 70, 700, 690),
+    rectangle(100, 485, 800, 44),
+    polygon([(50, 97), (853, 97), (853, 900), (847, 900), (847, 103), (50, 103)]),
+  ]
+}
+
+fn true_size(tab: BrowserTab) -> Int { rim(tab).span().round().to_int_clamped() }
+
+test "Size shows any drum's true size, an arrow moves it by one, and End fills the board" {
+  set_time_limit(240s)
+  tab = open_save(:egg, odd_drums()[each(0..4)])
+  for (key, change, times) in [("left", -1, 6), ("right", 1, 8), ("end", 0, 1), ("left", -1, 2)] {
+    for _ in 0..times {
+      before = true_size(tab)
+      expect tab.value("Size") == "{before}"
+      press_on_size(tab, key)
+      is_full = rim(tab).square_around().1 == 900.0
+      if tab.count(css(".refused")) == 1 {
+        expect true_size(tab) == before
+      } else if key == "end" {
+        expect is_full
+      } else {
+        expect true_size(tab) == before + change or (key == "right" and is_full)
+      }
+    }
+  }
 }
