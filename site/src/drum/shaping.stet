@@ -13,6 +13,9 @@ const near_start = 90.0
 // Where a stroke's two ends are closer than this, there's hardly room for skin between them.
 const seam_width = 40.0
 
+// This is just over the furthest that rounding to quarters can move a point.
+const easing = 0.18
+
 // `reach` is how much of the rim follows a tug, on each side of the point that's held.
 pub table Touch | label: Str | reach: F64 {
   finger        | "Finger"   | 140.0
@@ -57,17 +60,37 @@ fn points_between(from: Point, to: Point, gap: F64) -> List<Point> {
 
 // What Size makes of an outline. At its own size, that's the very outline.
 pub fn at_size(outline: Outline, size: Int) -> Outline {
-  if size == outline.size() { outline } else { resized(outline, F64(size)) }
+  if size == outline.size() { return outline }
+
+  // Rounding the points can put a thin drum's size out, so they're eased until it's right.
+  goal = min(size, largest_span(outline).round().to_int_clamped())
+  var points = scaled(outline, F64(size)), sized = Outline.through(points)
+  for i in 0..points.size {
+    if sized.size() == goal { break }
+    points[i] += outline.outward(i) * easing.copysign(F64(goal) - sized.span())
+    sized = Outline.through(points)
+  }
+
+  sized
+}
+
+// The span at which an outline fills the board.
+pub fn largest_span(outline: Outline) -> F64 { outline.span() * largest_scale(outline) }
+
+fn largest_scale(outline: Outline) -> F64 {
+  (board_size - 2.0 * margin) / outline.square_around().1
 }
 
 // Keeps the shape, and gives it that span, or else the largest that fits on the board.
-pub fn resized(outline: Outline, span: F64) -> Outline {
+pub fn resized(outline: Outline, span: F64) -> Outline { Outline.through(scaled(outline, span)) }
+
+fn scaled(outline: Outline, span: F64) -> List<Point> {
   (low, high) = outline.bounds()
   extent = high - low
-  scale = min(span / outline.span(), (board_size - 2.0 * margin) / max(extent.x, extent.y))
+  scale = min(span / outline.span(), largest_scale(outline))
   middle = low.toward(high, 0.5)
   new_middle = Point(fitted(middle.x, extent.x * scale), fitted(middle.y, extent.y * scale))
-  Outline.through(outline.points.map(point => new_middle + (point - middle) * scale))
+  outline.points.map(point => new_middle + (point - middle) * scale)
 }
 
 // Moves the middle of something this wide just enough to keep it all on the board.

@@ -9,6 +9,10 @@ part proofs/bench
 
 const max_undo_steps = 100
 
+// The ends of Size's track, unless the drum needs more.
+const usual_smallest = 200
+const usual_largest = 900
+
 // A stroke ignores any move that's shorter than this.
 const stroke_step = 5.0
 
@@ -51,6 +55,16 @@ pub fn Bench.new(drum: Drum) -> Bench {
 pub fn Bench.is_idle(self) -> Bool { @gesture is :idle }
 pub fn Bench.can_undo(self) -> Bool { @history.can_undo() }
 pub fn Bench.can_redo(self) -> Bool { @history.can_redo() }
+
+// The ends of Size's track. They hold still during a drag of it.
+pub fn Bench.size_range(self) -> (Int, Int) {
+  claim result.0 <= @drum.outline.size() <= result.1
+
+  filling = shaping.largest_span(@original).ceil().to_int_clamped()
+  smallest = min(usual_smallest, min(@original.size(), @settled.outline.size()))
+  size = @drum.outline.size()
+  (min(smallest, size), max(max(usual_largest, filling), size))
+}
 
 spec fn Bench.is_at_rest(self) -> Bool { @is_idle() and @refused is none }
 

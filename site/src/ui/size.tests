@@ -206,3 +206,21 @@ test "Size shows any drum's true size, an arrow moves it by one, and End fills t
     }
   }
 }
+
+test "Size is right when Undo and Redo go between drums that need different tracks" {
+  set_time_limit(120s)
+  tab = open_save(:egg, rectangle(50, 50, 900, 900))
+  press_on_size(tab, "home")
+  press_on_size(tab, "left", times: 2)
+  tab.click("Reset")
+  expect (tab.attribute("Size", "min"), tab.attribute("Size", "max")) == ("200", "900")
+  for size in ["198", "199", "200", "1016"] {
+    undo(tab)
+    expect tab.value("Size") == size
+  }
+
+  for size in ["200", "199", "198", "600"] {
+    tab.click("Redo")
+    expect tab.value("Size") == size
+  }
+}

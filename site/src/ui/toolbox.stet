@@ -57,16 +57,14 @@ view Bump(width: F64) {
   </svg>
 }
 
-const smallest = 200
-const largest = 900
-
-fn size_after(key: Str, size: Int) -> Int? {
+// The arrows may go past the ends of the track, which then grows.
+fn size_after(key: Str, size: Int, smallest: Int, largest: Int) -> Int? {
   page = (largest - smallest) / 10
   match key {
-    "ArrowLeft" | "ArrowDown" => max(size - 1, smallest)
-    "ArrowRight" | "ArrowUp" => min(size + 1, largest)
+    "ArrowLeft" | "ArrowDown" => size - 1
+    "ArrowRight" | "ArrowUp" => size + 1
     "PageDown" => max(size - page, smallest)
-    "PageUp" => min(size + page, largest)
+    "PageUp" => size + page
     "Home" => smallest
     "End" => largest
     else => none
@@ -76,6 +74,7 @@ fn size_after(key: Str, size: Int) -> Int? {
 pub view SizeSlider() {
   // This lasts until the slider is let go, even if the resizing has been taken back.
   var is_sliding = false
+  live range = session.bench.size_range()
 
   fn slide(size: Int) {
     if not @is_sliding { session.start_resizing() }
@@ -90,7 +89,7 @@ pub view SizeSlider() {
 
   // Left to itself, a slider would report each repeat of a key as a finished change.
   fn press_key(event: KeyEvent) {
-    size = size_after(event.key, session.drum.outline.size()) else return
+    size = size_after(event.key, session.drum.outline.size(), @range.0, @range.1) else return
     event.prevent_default()
     if held_key.press(event, () => session.start_resizing()) { session.resize(size) }
   }
@@ -100,8 +99,8 @@ pub view SizeSlider() {
     // A slider that's let go where it began sends no change, so the pointer's events end it too.
     <input
       type="range"
-      min={smallest}
-      max={largest}
+      min={@range.0}
+      max={@range.1}
       value={session.drum.outline.size()}
       on.input={slide(value)}
       on.change={release()}
