@@ -5,7 +5,7 @@ import ../drum/outline { Outline }
 import ../drum/point { Point }
 import ../drum/shapes { rectangle }
 import ../game/puzzle { Puzzle }
-import ./hands { open_by_ear, open_page }
+import ./hands { open_by_ear, open_page, rim }
 
 with test_tabs
 
@@ -177,4 +177,40 @@ test "from 320 pixels up, nothing by ear is cut short or lies on anything else" 
   }
 
   expect misfits == []
+}
+
+// What has to be in view together while a drum is being shaped.
+fn bench_parts(is_by_ear: Bool) -> Text {
+  if is_by_ear {
+    "#board, .size, .count, .bench button, .bench .answer"
+  } else {
+    "#board, .size, .gauge-strip .gauge"
+  }
+}
+
+fn open_the_twins(is_by_ear: Bool) -> BrowserTab {
+  tab = if is_by_ear { open_by_ear() } else { open_page() }
+  tab.click("Mystery VIII")
+  if is_by_ear { tab.click("Check my drum") }
+  tab
+}
+
+test "on a phone that's on its side, all of the bench is in view, and a swipe beside it scrolls" {
+  set_time_limit(180s)
+  is_by_ear = each(false, true)
+  tab = open_the_twins(is_by_ear)
+  first = rim(tab)
+  for (width, height) in [(568, 320), (667, 375), (844, 390)] {
+    tab.resize(width, height)
+    expect fit_together(tab, bench_parts(is_by_ear), width, height)
+    expect tab.bounding_boxes(css(".gauge-strip .gauge, .bench .answer")).size == 6
+
+    tab.scroll_by(css("html"), 0.0, tab.bounding_box(css("#board")).y.floor())
+    board = tab.bounding_box(css("#board"))
+    expect 0.0 <= board.y < 1.0 and board.width >= 220.0
+    tab.finger_down(css("#board"), board.width + 20.0, 200.0)
+    tab.finger_move(css("#board"), board.width + 20.0, 100.0)
+    tab.finger_up()
+    expect tab.bounding_box(css("#board")).y < -50.0 and rim(tab) == first
+  }
 }
