@@ -214,3 +214,32 @@ test "on a phone that's on its side, all of the bench is in view, and a swipe be
     expect tab.bounding_box(css("#board")).y < -50.0 and rim(tab) == first
   }
 }
+
+// Nothing that takes a touch is in the 44 pixels to the right of the board.
+fn has_strip(tab: BrowserTab, width: Int) -> Bool {
+  board = tab.bounding_box(css("#board"))
+  strip = BoundingBox { ..board, x: board.x + board.width, width: 44.0 }
+  strip.x + strip.width <= F64(width)
+    and not tab.bounding_boxes(css("button, label")).any(box => box.overlaps(strip))
+}
+
+test "in any short, wide window, the bench fits, with a board to work on and a strip to swipe" {
+  set_time_limit(360s)
+  is_by_ear = each(false, true)
+  tab = open_the_twins(is_by_ear)
+  var misfits = List<Text>()
+  for width in [540, 568, 640, 740, 844, 927, 932, 1023] {
+    for height in [280, 320, 360, 430, 479] {
+      tab.resize(width, height)
+      if not fit_together(tab, bench_parts(is_by_ear), width, height)
+          or not fit_together(tab, "hgroup, button, label, #board, .caption, h2", width, 2500)
+          or tab.bounding_boxes(css(".gauge-strip .gauge, .bench .answer")).size != 6
+          or tab.bounding_box(css("#board")).width < 220.0
+          or not has_strip(tab, width) {
+        misfits.push("{width} by {height}")
+      }
+    }
+  }
+
+  expect misfits == []
+}
