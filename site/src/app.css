@@ -28,7 +28,8 @@ main {
 .bench > .row { align-items: center }
 .listening { grid-area: listening; display: grid; gap: 0.75rem }
 
-@media (width < 58rem) {
+/* A phone has one column. The largest are only known by their height, when they're on their side. */
+@media (width < 58rem), (width < 64rem) and (height < 30rem) {
   .studio { max-width: 38rem; padding-inline: 0.75rem }
   main { grid-template: "mystery" "tools" "bench" "tones" / minmax(0, 1fr); gap: 0.6rem }
   header > :global(.shelf) { order: 1; flex-basis: 100% }
@@ -36,4 +37,27 @@ main {
   .listening { display: contents }
   .listening > :global(.mystery) { grid-area: mystery }
   .listening > :global(.tones) { grid-area: tones }
+}
+
+/* On its side, the controls go beside the board, past a clear strip where a swipe scrolls the page. */
+@media (33rem <= width < 64rem) and (height < 30rem) {
+  .studio {
+    --strip-width: 3rem;
+    --board-width: max(13.75rem, min(100svh - 1.5rem, 100vw - var(--strip-width) - 16.5rem));
+    max-width: calc(var(--board-width) + 30rem);
+  }
+
+  hgroup { flex-basis: 75% }
+  header > :global(.shelf) { flex-basis: 23rem }
+
+  .bench {
+    grid-template: auto auto auto 1fr / var(--board-width) minmax(0, 1fr);
+    align-items: start;
+    column-gap: var(--strip-width);
+  }
+
+  .bench > :global(.board) { grid-area: 1 / 1 / -1 }
+  .bench > :global(.gauge-strip) { grid-template-columns: 1fr 1fr }
+  .bench > .row { justify-content: end; row-gap: 0.25rem }
+  .bench :global(.size) { flex-basis: 100% }
 }

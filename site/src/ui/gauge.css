@@ -29,6 +29,6 @@
 .gauge-strip { display: none; grid-template-columns: repeat(3, 1fr); gap: 0.3rem 1rem; padding-inline: 0.5rem }
 .numbered { display: grid; grid-template: "number gauge" / auto 1fr; gap: 0.5rem; font-size: 0.8rem }
 
-@media (width < 58rem) {
+@media (width < 58rem), (width < 64rem) and (height < 30rem) {
   .gauge-strip { display: grid }
 }

@@ -208,8 +208,8 @@ test "on a phone that's on its side, all of the bench is in view, and a swipe be
     tab.scroll_by(css("html"), 0.0, tab.bounding_box(css("#board")).y.floor())
     board = tab.bounding_box(css("#board"))
     expect 0.0 <= board.y < 1.0 and board.width >= 220.0
-    tab.finger_down(css("#board"), board.width + 20.0, 200.0)
-    tab.finger_move(css("#board"), board.width + 20.0, 100.0)
+    tab.finger_down(css(".bench"), board.width + 20.0, 200.0)
+    tab.finger_move(css(".bench"), board.width + 20.0, 100.0)
     tab.finger_up()
     expect tab.bounding_box(css("#board")).y < -50.0 and rim(tab) == first
   }

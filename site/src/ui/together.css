@@ -6,6 +6,6 @@
 .together-strip > div { display: grid; border-radius: var(--radius); background: var(--card); box-shadow: 0 0 0 1px var(--edge) }
 .together-strip .together { min-height: 2.25rem; padding-inline: 0 }
 
-@media (width < 58rem) {
+@media (width < 58rem), (width < 64rem) and (height < 30rem) {
   .together-strip { display: grid }
 }

@@ -83,7 +83,7 @@ li > :global(.together) { grid-area: together }
 li.by-ear { grid-template: "mode answer wanted together" / auto 1fr auto auto; column-gap: 0.4rem }
 
 /* Together is under the board here. */
-@media (width < 58rem) {
+@media (width < 58rem), (width < 64rem) and (height < 30rem) {
   li { --words-width: 15rem }
   li > :global(.together) { display: none }
   li > :global(.gauge) { grid-column-end: -1 }
