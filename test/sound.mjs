@@ -133,16 +133,6 @@ testPage("a press brings the sound back after a phone has suspended it", async t
   await assertHeard(tab, [rectanglePitches[1]])
 })
 
-// Moves the slider, and lets go of it.
-function setSize(tab, size) {
-  return tab.run(value => {
-    const slider = document.querySelector(".size input")
-    slider.value = value
-    for (const type of ["input", "change"]) slider.dispatchEvent(new Event(type, { bubbles: true }))
-    return new Promise(drawn => requestAnimationFrame(() => setTimeout(drawn)))
-  }, size)
-}
-
 // The first take lets the last change settle.
 async function assertHeld(tab, hertz, takes = 1) {
   await listen(tab)
@@ -159,7 +149,7 @@ testPage("Together holds just two tones, which throb more slowly as they close",
   await assertHeld(tab, [195.5, 220.0])
 
   // Tones that are 1.4 Hz apart throb 7.6 times in eight takes.
-  await setSize(tab, 680)
+  await tab.setSize(680)
   const swell = await assertHeld(tab, [194.1, 195.5], 8)
   const throbs = swell.filter((level, i) => level < 0.1 && swell[i - 1] >= 0.1).length
   assertNear([throbs], [7.6], 1)
@@ -183,7 +173,7 @@ testPage("tones that slide to one pitch are steady and as loud, however they mee
   await tab.click(together(0))
   const [level] = await assertHeld(tab, [220.0])
   for (const size of [580, 590, 610, 620, 630]) {
-    await setSize(tab, size)
+    await tab.setSize(size)
     await listen(tab)
     await tab.click(undo)
     const swell = await assertHeld(tab, [220.0])

@@ -107,6 +107,16 @@ class Tab {
     await this.pointerUp()
   }
 
+  // Moves the slider, and lets go of it.
+  setSize(size) {
+    return this.run(value => {
+      const slider = document.querySelector(".size input")
+      slider.value = value
+      for (const type of ["input", "change"]) slider.dispatchEvent(new Event(type, { bubbles: true }))
+      return new Promise(drawn => requestAnimationFrame(() => setTimeout(drawn)))
+    }, size)
+  }
+
   async #useMouse(type) {
     const event = { type, button: this.button, clickCount: 1, ...this.pointer }
     await this.send("Input.dispatchMouseEvent", event)
