@@ -87,3 +87,45 @@ testPage("the board's edge shows, and so does each gauge's line, notch and bead"
     assert.equal(beadMiddle < notch.x + notch.width, i % 3 === 2)
   }
 })
+
+// Pictures a part with and without its own paint, and leaves what's inside it showing.
+async function paintOf(tab, selector) {
+  const [box] = await boxes(tab, selector)
+  const corner = { ...box, width: Math.min(box.width, 120), height: Math.min(box.height, 120) }
+  const setHidden = isHidden => tab.run((css, hides) => {
+    const part = document.querySelector(css)
+    part.style.visibility = hides ? "hidden" : ""
+    for (const child of part.children) child.style.visibility = hides ? "visible" : ""
+  }, selector, isHidden)
+
+  const shown = await picture(tab, corner)
+  await setHidden(true)
+  const hidden = await picture(tab, corner)
+  await setHidden(false)
+  return shown.map((pixel, i) => [pixel, hidden[i]])
+}
+
+// Forced colors keep words and pictures, but drop the backgrounds and shadows that paint the rest.
+testPage("every wordless part that's painted in plain colors stands out", async (tab, scheme) => {
+  const parts = await tab.run(() => [...document.querySelectorAll("main :is(div, span)")]
+    .filter(part => part.offsetWidth * part.offsetHeight > 0 && part.innerText.trim() === "")
+    .map((part, i) => {
+      part.dataset.part = i
+      return { name: part.className, selector: `[data-part="${i}"]` }
+    }))
+  assert(parts.length >= 10)
+
+  const faint = []
+  for (const part of parts) {
+    const paint = await paintOf(tab, part.selector)
+    if (paint.filter(pair => standsOut(...pair)).length < 20) faint.push(part)
+  }
+
+  await setColors(tab, scheme, "none")
+  const lost = []
+  for (const { name, selector } of faint) {
+    if ((await paintOf(tab, selector)).some(([shown, hidden]) => shown !== hidden)) lost.push(name)
+  }
+
+  assert.deepEqual(lost, [])
+})
