@@ -14,6 +14,7 @@ function testPage(title, steps) {
         return browser.withTab("/", () => {}, async tab => {
           const screen = { width, height, deviceScaleFactor: 1, mobile: false }
           await tab.send("Emulation.setDeviceMetricsOverride", screen)
+          await tab.send("Emulation.setScrollbarsHidden", { hidden: true })
           await setColors(tab, scheme, "active")
           await tab.setSize(640)
           await steps(tab, scheme)

@@ -7,6 +7,11 @@
   box-shadow: inset 0 0 0 1px var(--edge);
 }
 
+/* Forced colors drop the shadow that marks the edge. */
+@media (forced-colors: active) {
+  .board { outline: 2px solid CanvasText; outline-offset: -2px }
+}
+
 svg {
   position: absolute;
   inset: 0;

@@ -26,6 +26,14 @@
   box-shadow: 0 0 0.6rem color-mix(in srgb, var(--tone) 70%, transparent);
 }
 
+/* Forced colors would drop the backgrounds that a gauge is painted with. */
+@media (forced-colors: active) {
+  .gauge { forced-color-adjust: none; background-image: linear-gradient(CanvasText 0 0) }
+  .notch { border-color: CanvasText; background: Canvas }
+  .bead { background: CanvasText; box-shadow: none }
+  .in-tune .bead { background: Highlight }
+}
+
 .gauge-strip { display: none; grid-template-columns: repeat(3, 1fr); gap: 0.3rem 1rem; padding-inline: 0.5rem }
 .numbered { display: grid; grid-template: "number gauge" / auto 1fr; gap: 0.5rem; font-size: 0.8rem }
 
