@@ -43,8 +43,8 @@ main {
 @media (33rem <= width < 64rem) and (height < 30rem) {
   .studio {
     --strip-width: 3rem;
-    --board-width: max(13.75rem, min(100svh - 1.5rem, 100vw - var(--strip-width) - 16.5rem));
-    max-width: calc(var(--board-width) + 30rem);
+    --board-width: clamp(13.75rem, 100% - var(--strip-width) - 15rem, 100svh - 1.5rem);
+    max-width: calc(100svh + 28.5rem);
   }
 
   hgroup { flex-basis: 75% }
@@ -60,4 +60,5 @@ main {
   .bench > :global(.gauge-strip) { grid-template-columns: 1fr 1fr }
   .bench > .row { justify-content: end; row-gap: 0.25rem }
   .bench :global(.size) { flex-basis: 100% }
+  .bench :global(#checking p) { min-width: 0 }
 }

@@ -215,12 +215,12 @@ test "on a phone that's on its side, all of the bench is in view, and a swipe be
   }
 }
 
-// Nothing that takes a touch is in the 44 pixels to the right of the board.
+// No control is in the 44 pixels to the right of the board.
 fn has_strip(tab: BrowserTab, width: Int) -> Bool {
   board = tab.bounding_box(css("#board"))
   strip = BoundingBox { ..board, x: board.x + board.width, width: 44.0 }
   strip.x + strip.width <= F64(width)
-    and not tab.bounding_boxes(css("button, label")).any(box => box.overlaps(strip))
+    and not tab.bounding_boxes(css("button, label, #checking")).any(box => box.overlaps(strip))
 }
 
 test "in any short, wide window, the bench fits, with a board to work on and a strip to swipe" {
