@@ -98,6 +98,33 @@ test "Size keeps a lobe that was tugged between presses, and the round drum once
   expect tones(tab) == "220 Hz, 350 Hz, 350 Hz"
 }
 
+type Change = reset | closest | hint | key_on_rim | other_tab | other_puzzle
+
+test "after any other change, Size scales the drum that's on the board" {
+  set_time_limit(240s)
+  tab = open_page()
+  tab.click("Mystery VII")
+  drag(tab, [(800, 500), (900, 500)])
+  press_on_size(tab, "right", times: 3)
+  match Change.all[each(0..6)] {
+    :reset => tab.click("Reset")
+    :closest => tab.click("Closest")
+    :hint => {
+      tab.click("Hint")
+      tab.click("Do it for me")
+    }
+    :key_on_rim => tab.press_in("The rim", "up")
+    :other_tab => drag(open_page(), [(200, 500), (100, 500)])
+    :other_puzzle => tab.click("Mystery II")
+  }
+
+  changed = rim(tab)
+  press_on_size(tab, "left", times: 3)
+  expect rim(tab) == shaping.resized(changed, changed.span().round() - 3.0)
+  press_on_size(tab, "right", times: 3)
+  expect rim(tab) == changed
+}
+
 test "a held key is one step, so Undo still reaches the drums from before it" {
   set_time_limit(240s)
   tab = open_page()

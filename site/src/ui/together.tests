@@ -3,7 +3,7 @@ import ../drum/code
 import ../drum/pitch
 import ../game/mysteries { round_drum }
 import ../game/voice { Note }
-import ./hands { drag, hold, match_the_egg, open_by_ear, open_page }
+import ./hands { drag, hold, hold_key, match_the_egg, open_by_ear, open_page }
 import ./speaker { Speaker }
 
 // `breaks` counts the times that a held pair has been cut off.
@@ -70,6 +70,24 @@ test "a pair follows a drag, Undo, Redo, Reset and Escape with no break, hum or 
   hold(tab, [(800, 500), (900, 500)])
   tab.press("escape")
   expect Speaker.heard == "220.0 and 195.5" and Speaker.breaks == 0
+}
+
+test "a held key hums and then rings, unless a pair is following it" {
+  set_time_limit(120s)
+  tab = open_page()
+  control = each("Size", "The rim")
+  tab.focus(control)
+  hold_key(tab, "up", 3)
+  expect Speaker.heard == "a hum"
+  tab.key_up("up")
+  expect Speaker.heard == "a strike" and Speaker.strike.calls.size == 1
+
+  tab.click("Together 1")
+  before = copy Speaker.heard
+  tab.focus(control)
+  hold_key(tab, "up", 3)
+  tab.key_up("up")
+  expect Speaker.heard != before and Speaker.breaks == 0
 }
 
 test "a pair follows another tab's change" {
