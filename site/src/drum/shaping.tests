@@ -48,7 +48,7 @@ test "an outline takes exactly the size that's asked for, or else fills the boar
     sized = at_size(first, size)
     scale = min(F64(size) / first.span(), 900.0 / extent)
     expect sized.span().is_near(scale * first.span(), 1.0)
-    if scale * extent < 900.0 { expect sized.span().is_near(F64(size), 0.5) }
+    if F64(size) / first.span() <= 900.0 / extent { expect sized.span().is_near(F64(size), 0.5) }
     if size == first.size() { continue }
 
     // The drum may have been moved, to keep it on the board.
