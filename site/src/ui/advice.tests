@@ -1,5 +1,5 @@
 import test_tabs { BrowserTab, css }
-import ./hands { drag, open_page }
+import ./hands { cents_off, drag, open_page }
 
 with test_tabs
 
@@ -34,4 +34,26 @@ test "a drum that's far too deep is told to shrink, and the hint stays with its 
   expect tab.has_text(css(".caption"), "make the drum smaller")
   tab.click("Mystery I")
   expect not tab.has_text(css(".caption"), "make the drum smaller")
+}
+
+test "a drum that's far too shrill is told to grow, which is one step to undo" {
+  tab = open_page()
+  tab.type("Size", "300")
+  tab.click("Hint")
+  expect tab.has_text(css(".caption"), "Your tones are high on the whole, so make the drum larger.")
+  tab.click("Do it for me")
+  expect tab.value("Size") == "672" and tab.texts(css(".yours")) == ["196 Hz", "313 Hz", "313 Hz"]
+  tab.click("Undo")
+  expect tab.value("Size") == "300"
+}
+
+test "each hint names its own touch, and one may put the worst tone further off" {
+  tab = open_page()
+  tab.click("Mystery III")
+  for (touch, size, worst) in [("palm", 528, 264), ("thumb", 545, 284), ("finger", 529, 241)] {
+    tab.click("Hint")
+    expect tab.has_text(css(".caption"), "With the {touch},")
+    tab.click("Do it for me")
+    expect tab.value("Size") == "{size}" and cents_off(tab).max() == worst
+  }
 }

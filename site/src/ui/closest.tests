@@ -4,7 +4,7 @@ import test_tabs { BrowserTab, css, role }
 import ../drum/code
 import ../drum/shaping
 import ../game/mysteries { round_drum }
-import ./hands { hold, open_by_ear, open_page, point_at_size, round_gift }
+import ./hands { cents_off, hold, open_by_ear, open_page, point_at_size, round_gift }
 
 with test_tabs
 
@@ -231,6 +231,18 @@ test "by ear, a closest drum that couldn't be saved is saved once there's room" 
   expect size_after(tab, "Closest") == "498"
 }
 
+test "ordinary work that there was no room for is saved with the next work by ear" {
+  tab = open_page()
+  tab.set_storage_full(true)
+  set_sizes(tab, [680, 400])
+  tab.set_storage_full(false)
+  tab.click("By ear")
+  set_sizes(tab, [500])
+  tab.reload()
+  expect tab.is_checked("By ear") and tab.value("Size") == "500"
+  expect size_after(tab, "By ear") == "400" and size_after(tab, "Closest") == "680"
+}
+
 test "only ordinary play says that a closest drum couldn't be saved" {
   set_time_limit(120s)
   is_by_ear = each(false, true)
@@ -244,9 +256,8 @@ test "only ordinary play says that a closest drum couldn't be saved" {
 data Seen { cents: Int, rim: Text?, tones: List<Text> }
 
 fn seen_in(tab: BrowserTab) -> Seen {
-  gaps = tab.texts(css(".verdict")).filter_map(verdict => verdict.cut(' ').0.to_int())
   Seen {
-    cents: gaps.max() else panic("a tone is out of tune"),
+    cents: cents_off(tab).max() else panic("a tone is out of tune"),
     rim: tab.attribute(css(".board polygon.skin"), "points"),
     tones: tab.texts(css(".yours")),
   }

@@ -1,7 +1,7 @@
 import test_tabs { BrowserTab, css }
 import ../drum/outline { Outline }
 import ../drum/shapes { flower, hotel, rectangle }
-import ./hands { drag, extent, open_page }
+import ./hands { drag, extent, open_page, round_gift }
 
 with test_tabs
 
@@ -90,5 +90,23 @@ test "by ear, old work on a gift is left alone, and a challenge gives the drum o
 
   tab.type("Size", "500")
   tab.click("Challenge a friend")
-  expect tab.value("Link").ends_with(hands.round_gift(500))
+  expect tab.value("Link").ends_with(round_gift(500))
+}
+
+test "the plain address forgets the last mystery only after work on a gift, and no drum is lost" {
+  tab = open_page()
+  tab.click("Mystery II")
+  tab.type("Size", "640")
+  tab.visit(round_gift(500))
+  tab.visit("/")
+  expect tab.texts(css(".mystery h2")) == ["Mystery II"]
+
+  tab.visit(round_gift(500))
+  tab.type("Size", "450")
+  tab.visit("/")
+  expect tab.texts(css(".mystery h2")) == ["Mystery I"]
+  tab.click("Mystery II")
+  expect tab.value("Size") == "640"
+  tab.visit(round_gift(500))
+  expect tab.value("Size") == "450"
 }

@@ -75,6 +75,11 @@ pub fn extent(tab: BrowserTab, within: Str = ".board") -> List<Int> {
   [low.x, low.y, high.x, high.y].map(edge => (edge / 10.0).round().to_int_clamped() * 10)
 }
 
+// How far off each tone is, high or low, leaving out those that are in tune.
+pub fn cents_off(tab: BrowserTab) -> List<Int> {
+  tab.texts(css(".verdict")).filter_map(verdict => verdict.cut(' ').0.to_int())
+}
+
 // By the formula for a rectangle, this one has 196, 292 and 327 Hz, and the Egg has much the same.
 pub fn match_the_egg(tab: BrowserTab) {
   tab.click("Draw")

@@ -101,3 +101,14 @@ test "a key whose hold was taken back has no part in a tug that follows" {
   tab.pointer_up()
   expect extent(tab) == [100, 200, 800, 800]
 }
+
+test "letting go of Command ends a hold, though the held key's own release is never reported" {
+  tab = open_page()
+  tab.focus("Size")
+  hold_key(tab, "right", 10)
+  tab.press("meta")
+  tab.press("escape")
+  expect tab.value("Size") == "610"
+  tab.reload()
+  expect tab.value("Size") == "610"
+}

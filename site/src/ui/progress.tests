@@ -125,3 +125,18 @@ test "work that couldn't be saved stays on the bench, and is saved once there's 
   tab.click("Mystery I")
   expect extent(tab) == [200, 200, 900, 800]
 }
+
+test "another tab's change ends a drag, and what the drag had made is a step to undo" {
+  (first, second) = (open_page(), open_page())
+  hold(first, [(800, 500), (900, 500)])
+  second.type("Size", "400")
+  expect extent(first) == [300, 300, 700, 700]
+  hands.move_to(first, 930, 500)
+  first.pointer_up()
+  expect hands.rim(first) == hands.rim(second) and first.value("Size") == "400"
+
+  first.click("Undo")
+  expect extent(first) == [200, 200, 900, 800] and first.value("Size") == "643"
+  first.click("Undo")
+  expect first.value("Size") == "600"
+}

@@ -6,7 +6,7 @@ import ../drum/point { Point }
 import ../drum/shapes { polygon, rectangle }
 import ../drum/shaping
 import ../game/mysteries { Mystery, round_drum }
-import ./hands { drag, hold_key, open_by_ear, open_page, point_at_size, rim }
+import ./hands { cents_off, drag, hold_key, open_by_ear, open_page, point_at_size, rim }
 
 with test_tabs
 
@@ -165,10 +165,6 @@ test "the sizes that a held key passes don't count for Closest, and Escape ends 
   expect tab.value("Size") == "601"
 }
 
-fn cents_off(tab: BrowserTab) -> List<Int> {
-  tab.texts(css(".verdict")).filter_map(verdict => verdict.cut(' ').0.to_int())
-}
-
 test "Size shows a drum that fills the board, moves it by one, and can fill the board again" {
   set_time_limit(120s)
   tab = open_page()
@@ -250,4 +246,24 @@ test "Size is right when Undo and Redo go between drums that need different trac
     tab.click("Redo")
     expect tab.value("Size") == size
   }
+}
+
+test "the page keys move Size by a tenth of its track, and Home and End go to the track's ends" {
+  tab = open_page()
+  presses = [
+    ("pageup", 670), ("pagedown", 600), ("pagedown", 530), ("home", 200), ("pagedown", 200),
+    ("left", 199), ("pagedown", 199), ("end", 900), ("pageup", 900),
+  ]
+
+  for (key, size) in presses {
+    press_on_size(tab, key)
+    expect tab.value("Size") == "{size}"
+  }
+
+  for size in [199, 200, 530, 600, 670, 600] {
+    tab.click("Undo")
+    expect tab.value("Size") == "{size}"
+  }
+
+  expect tab.is_disabled("Undo")
 }

@@ -39,6 +39,16 @@ test "a figure of eight and a dot are refused, and the pen stays in hand" {
   expect extent(tab) == [200, 200, 800, 800] and tab.is_disabled("Undo")
 }
 
+test "a drawing whose rim is too long is refused, and leaves nothing to undo" {
+  tab = open_page()
+  tab.click("Draw")
+  zigzag = List.filled_by(14, i => (100 + 60 * i, if i % 2 == 0 { 100 } else { 850 }))
+  drag(tab, zigzag + [(940, 940), (60, 940), (60, 100)])
+  expect tab.texts(css(".caption")) == ["Refused: there isn't enough clay for a rim that long."]
+  expect extent(tab) == [200, 200, 800, 800] and tab.value("Size") == "600"
+  expect tab.is_disabled("Undo")
+}
+
 test "a plain triangle is accepted and kept, though a corner holds a scrap" {
   tab = open_page()
   tab.click("Mystery IV")
