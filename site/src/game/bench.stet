@@ -16,32 +16,33 @@ const usual_largest = 900
 // A stroke ignores any move that's shorter than this.
 const stroke_step = 5.0
 
+// `reshaping` replaces the whole outline at once, so it's over within the call that begins it.
 pub type Gesture =
   | idle
   | tugging(from: Point, held: Int, touch: Touch)
   | drawing(stroke: List<Point>)
   | sizing
   | nudging
+  | reshaping
 
 pub data Refused { outline: Outline, reason: Refusal }
 
-// What Undo and Redo bring back.
-data Version { drum: Drum, original: Outline }
+// A drum at rest, which is what Undo and Redo bring back. `original` is its outline as it was last
+// shaped by anything but Size. Size always scales that, since an outline's points are rounded, and
+// scaling a scaled one would add up the errors.
+pub type Version { pub readonly drum: Drum, original: Outline }
 
-// `drum` follows a gesture as it goes, and `settled` is the drum from before the gesture began.
+// `drum` follows a gesture as it goes, and `settled` is the version from before the gesture began.
 // While an outline is refused, `drum` stays as the last one that was accepted.
-// `original` is the outline as it was last shaped by anything but Size. Size always scales that,
-// since an outline's points are rounded, and scaling a scaled one would add up the errors.
 pub type Bench {
   pub readonly drum: Drum,
-  pub readonly settled: Drum,
-  original: Outline,
+  pub readonly settled: Version,
   pub readonly gesture: Gesture = :idle,
   pub readonly refused: Refused? = none,
   history: History<Version>,
 }
   // Between gestures, the drum that's heard and scored is the one that's saved.
-  claim if @gesture is :idle { identical(@drum, @settled) }
+  claim if @gesture is :idle { identical(@drum, @settled.drum) }
   claim @history.max_steps == max_undo_steps
 
 pub fn Bench.new(drum: Drum) -> Bench {
@@ -49,7 +50,7 @@ pub fn Bench.new(drum: Drum) -> Bench {
   claim not result.can_undo() and not result.can_redo()
 
   history = History<Version>.new(max_steps: max_undo_steps)
-  Bench { drum, settled: drum, original: drum.outline, history }
+  Bench { drum, settled: Version { drum, original: drum.outline }, history }
 }
 
 pub fn Bench.is_idle(self) -> Bool { @gesture is :idle }
@@ -60,8 +61,8 @@ pub fn Bench.can_redo(self) -> Bool { @history.can_redo() }
 pub fn Bench.size_range(self) -> (Int, Int) {
   claim result.0 <= @drum.outline.size() <= result.1
 
-  filling = shaping.largest_span(@original).ceil().to_int_clamped()
-  smallest = min(usual_smallest, min(@original.size(), @settled.outline.size()))
+  filling = shaping.largest_span(@settled.original).ceil().to_int_clamped()
+  smallest = min(usual_smallest, min(@settled.original.size(), @settled.drum.outline.size()))
   size = @drum.outline.size()
   (min(smallest, size), max(max(usual_largest, filling), size))
 }
@@ -70,9 +71,7 @@ spec fn Bench.is_at_rest(self) -> Bool { @is_idle() and @refused is none }
 
 // Nothing has changed that taking back the gesture, undoing or redoing would lead to.
 spec fn Bench.has_steps_of(self, other: Bench) -> Bool {
-  identical(@settled, other.settled)
-    and identical(@original, other.original)
-    and identical(@history, other.history)
+  identical(@settled, other.settled) and identical(@history, other.history)
 }
 
 // Every new outline comes through here.
@@ -102,7 +101,7 @@ pub fn Bench.start_tug(edit self, from: Point, touch: Touch) {
 pub fn Bench.start_drawing(edit self, from: Point) { @start(:drawing([on_board(from)])) }
 
 fn Bench.start(edit self, take gesture: Gesture) {
-  claim identical(@drum, old @drum) and identical(@settled, old @drum)
+  claim identical(@drum, old @drum) and identical(@settled.drum, old @drum)
   claim if old @is_idle() { @has_steps_of(old self) }
 
   if not @is_idle() { @settle() }
@@ -119,20 +118,20 @@ pub fn Bench.move_to(edit self, place: Point) {
 
   match edit @gesture {
     :tugging(from, held, touch) => {
-      grip = @settled.outline.at(held)
+      grip = @settled.drum.outline.at(held)
       shift = on_board(grip + place - from) - grip
-      @propose(shaping.tugged(@settled.outline, held, touch, shift))
+      @propose(shaping.tugged(@settled.drum.outline, held, touch, shift))
     }
     :drawing(stroke) => {
       next = on_board(place)
       if next.distance_to(stroke[stroke.size - 1]) >= stroke_step { stroke.push(next) }
     }
-    :idle | :sizing | :nudging => {}
+    :idle | :sizing | :nudging | :reshaping => {}
   }
 }
 
 pub fn Bench.start_resizing(edit self) {
-  claim @gesture is :sizing and identical(@drum, old @drum) and identical(@settled, old @drum)
+  claim @gesture is :sizing and identical(@drum, old @drum) and identical(@settled.drum, old @drum)
 
   @start(:sizing)
 }
@@ -144,7 +143,7 @@ pub fn Bench.resize(edit self, size: Int) {
   // The rest of a drag that has been taken back does nothing.
   claim if old @is_idle() { identical(self, old self) }
 
-  if @gesture is :sizing { @propose(shaping.at_size(@original, size)) }
+  if @gesture is :sizing { @propose(shaping.at_size(@settled.original, size)) }
 }
 
 pub fn Bench.start_nudging(edit self) { @start(:nudging) }
@@ -171,31 +170,31 @@ pub fn Bench.finish(edit self) {
 }
 
 fn Bench.settle(edit self) {
-  before = Version { drum: replace(edit @settled, @drum), original: @original }
-  if @drum.outline != before.drum.outline {
-    @history.record(before)
-    if @gesture is not :sizing { @original = @drum.outline }
+  if @drum.outline != @settled.drum.outline {
+    @history.record(@settled)
+    if @gesture is not :sizing { @settled.original = @drum.outline }
   }
 
+  @settled.drum = @drum
   @gesture = :idle
 }
 
 // Ends the gesture, and takes back what it has made.
 pub fn Bench.cancel(edit self) {
-  claim @is_at_rest() and identical(@drum, old @settled) and @has_steps_of(old self)
+  claim @is_at_rest() and identical(@drum, old @settled.drum) and @has_steps_of(old self)
 
-  @drum = @settled
+  @drum = @settled.drum
   @gesture = :idle
   @refused = none
 }
 
-// Changes the whole outline in one step, as if it had been drawn.
+// Changes the whole outline in one step.
 pub fn Bench.reshape(edit self, outline: Outline) {
   claim (@refused is none) == (Drum.of(outline) returns _) and @is_idle()
   claim if @refused is none { identical(@drum.outline, outline) }
   claim if @refused is not none { identical(@drum, old @drum) }
 
-  @start(:drawing(outline.points))
+  @start(:reshaping)
   @propose(outline)
   @settle()
 }
@@ -207,8 +206,7 @@ pub fn Bench.undo(edit self) {
 
   was_idle = @is_idle()
   @cancel()
-  var version = Version { drum: @settled, original: @original }
-  if was_idle and @history.undo(edit version) { @bring_back(version) }
+  if was_idle and @history.undo(edit @settled) { @drum = @settled.drum }
 }
 
 // In the middle of a gesture, this takes that back first.
@@ -217,12 +215,5 @@ pub fn Bench.redo(edit self) {
   claim if not old @can_redo() { @has_steps_of(old self) }
 
   @cancel()
-  var version = Version { drum: @settled, original: @original }
-  if @history.redo(edit version) { @bring_back(version) }
-}
-
-fn Bench.bring_back(edit self, version: Version) {
-  @drum = version.drum
-  @settled = version.drum
-  @original = version.original
+  if @history.redo(edit @settled) { @drum = @settled.drum }
 }

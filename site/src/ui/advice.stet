@@ -15,7 +15,7 @@ var latest: Advice? = none
 pub live current: Advice? = match @latest {
   some(advice)
     if not session.is_by_ear
-      and advice.outline == session.bench.settled.outline
+      and advice.outline == session.bench.settled.drum.outline
       and advice.target == session.target => advice
   else => none
 }

@@ -31,7 +31,7 @@ pub var paired_tone: Int? = none
 // How many times a drum has been put on the bench from storage, and not by the player's hand.
 pub var load_count = 1
 
-live is_saved = @bench.settled.outline == @saved_drum.outline
+live is_saved = @bench.settled.drum.outline == @saved_drum.outline
 
 pub live is_solved = progress.is_won(@puzzle, @way)
 pub live drum = @bench.drum
@@ -76,9 +76,9 @@ task keep_closest {
 }
 
 task save_drum {
-  restart on @bench.settled.outline
+  restart on @bench.settled.drum.outline
 
-  if not @is_saved { progress.keep_drum(@puzzle.name, @way, @bench.settled) }
+  if not @is_saved { progress.keep_drum(@puzzle.name, @way, @bench.settled.drum) }
 }
 
 // Another tab's change comes in as one step, so Undo still leads to the drum that was here.

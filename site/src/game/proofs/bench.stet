@@ -38,13 +38,13 @@ pub fn undo_takes_back_a_gesture(first: Bench) -> ProofOnly<Bool> {
 
   var bench = first
   bench.finish()
-  if bench.drum.outline == first.settled.outline {
+  if bench.drum.outline == first.settled.drum.outline {
     return proof_only(identical(bench.history, first.history))
   }
 
   spec is_latest_step = bench.can_undo() and not bench.can_redo()
   bench.undo()
-  proof_only(is_latest_step and identical(bench.drum, first.settled))
+  proof_only(is_latest_step and identical(bench.drum, first.settled.drum))
 }
 
 pub fn undo_takes_back_a_reshaping(first: Bench, outline: Outline) -> ProofOnly<Bool> {
@@ -83,7 +83,7 @@ pub fn undo_takes_back_a_redo(first: Bench) -> ProofOnly<Bool> {
   var bench = first
   bench.redo()
   bench.undo()
-  proof_only(identical(bench.drum, first.settled) and bench.has_steps_of(first))
+  proof_only(identical(bench.drum, first.settled.drum) and bench.has_steps_of(first))
 }
 
 // However often Size has been moved, and whether or not each move was kept, the next one gives just
@@ -94,7 +94,7 @@ pub fn many_resizings_are_as_one(first: Bench, moves: [(Int, Bool)], last: Int) 
 
   var once = first, often = first
   for (size, is_kept) in moves {
-    invariant often.is_idle() and identical(often.original, first.original)
+    invariant often.is_idle() and identical(often.settled.original, first.settled.original)
 
     often.start_resizing()
     often.resize(size)
