@@ -2,6 +2,7 @@
 import ../drum/grid
 import ../drum/outline { board_center, board_size, on_board }
 import ../drum/point { Point }
+import ./grips { Grip }
 import ./held_key
 import ./player
 import ./session
@@ -13,16 +14,13 @@ const key_nudge = 8.0
 // A press this close to the rim takes hold of it.
 const grip_distance = 55.0
 
-// The pointer that's making the gesture. Any other, such as a resting finger, is ignored.
-var gripping_pointer: Int? = none
-
 // Where the rim is being held, or would be by a press. It starts on the rim, to invite one.
 pub var hand: Point? = session.drum.outline.at(0)
 
 // Where the keys would draw a corner, or strike the skin.
 pub var spot = board_center
 
-pub live is_drawing_by_keys = session.bench.gesture is :drawing(_) and @gripping_pointer is none
+pub live is_drawing_by_keys = session.bench.gesture is :drawing(_) and not grips.has_pointer
 live is_nudging = session.bench.gesture is :nudging
 live is_free = session.bench.is_idle() or @is_drawing_by_keys
 
@@ -33,15 +31,12 @@ fn is_near_rim(place: Point) -> Bool {
   outline.at(outline.nearest_to(place)).distance_to(place) <= grip_distance
 }
 
-fn is_gripping(event: PointerEvent) -> Bool {
-  @gripping_pointer == event.id and not session.bench.is_idle()
-}
-
+// A second pointer that comes down during a gesture, such as a resting finger, gets no grip.
 pub fn press(event: PointerEvent) {
   if event.button != 0 or not @is_free { return }
 
   place = place_of(event)
-  @gripping_pointer = event.id
+  grips.take_hold(:pointer(event.id))
   if session.has_pen {
     draw_to(place)
   } else if is_near_rim(place) {
@@ -59,20 +54,17 @@ fn draw_to(place: Point) {
 
 pub fn move(event: PointerEvent) {
   place = place_of(event)
-  if is_gripping(event) {
+  if session.bench.is_idle() {
+    @hand = if is_near_rim(place) { place } else { none }
+  } else if grips.is_down(:pointer(event.id)) {
     session.move_to(place)
     @hand = place
-  } else if session.bench.is_idle() {
-    @hand = if is_near_rim(place) { place } else { none }
   }
 }
 
 pub fn release(event: PointerEvent, is_interrupted: Bool = false) {
-  if is_gripping(event) {
-    if is_interrupted { session.cancel() } else { session.finish() }
-  }
-
-  if @gripping_pointer == event.id { @gripping_pointer = none }
+  grip = Grip.pointer(event.id)
+  if grips.is_down(grip) { grips.let_go(grip, is_interrupted: is_interrupted) }
 }
 
 pub fn leave() { @hand = none }
@@ -87,7 +79,7 @@ pub fn press_key(event: KeyEvent) {
     "ArrowDown" => press_arrow(Point(0.0, 1.0), event)
     "Enter" if @is_drawing_by_keys => {
       draw_to(@spot)
-      session.finish()
+      grips.finish_on_board()
     }
     " " | "Enter" if session.has_pen => draw_to(@spot)
     " " | "Enter" => if session.drum.has_skin_at(@spot) { player.tap(@spot) }

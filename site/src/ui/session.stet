@@ -142,32 +142,21 @@ pub fn use_pen() {
   cancel()
 }
 
+pub fn put_down_pen() { @has_pen = false }
+
+// Only this file can change the bench, so the others hand it their changes.
+pub fn change_bench(change: fn(edit Bench)) { change(edit @bench) }
+
 pub fn start_tug(place: Point) { @bench.start_tug(place, @touch) }
 pub fn start_drawing(place: Point) { @bench.start_drawing(place) }
 pub fn move_to(place: Point) { @bench.move_to(place) }
 pub fn cancel() { @bench.cancel() }
 
-// The pen is put down once a drawing is accepted, since the next thing to do is to tug it.
-pub fn finish() {
-  @bench.finish()
-  if @bench.refused is none { @has_pen = false }
-}
-
 pub fn start_resizing() { @bench.start_resizing() }
 pub fn resize(size: Int) { @bench.resize(size) }
 
-pub fn end_resizing(is_interrupted: Bool) {
-  if @bench.gesture is not :sizing { return }
-  if is_interrupted { @bench.cancel() } else { @bench.finish() }
-}
-
 pub fn start_nudging() { @bench.start_nudging() }
 pub fn nudge(held: Int, to: Point) { @bench.nudge(held, @touch, to) }
-
-// If the key's gesture was taken back, a pointer may have begun another since.
-pub fn end_hold() {
-  if @bench.gesture is :sizing | :nudging { @bench.finish() }
-}
 
 pub fn undo() { @bench.undo() }
 pub fn redo() { @bench.redo() }

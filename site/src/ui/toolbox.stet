@@ -1,6 +1,7 @@
 // The tools beside the board, and the slider under it.
 import icons { Icon }
 import ../drum/shaping { Touch }
+import ./grips
 import ./held_key
 import ./session
 
@@ -72,19 +73,15 @@ fn size_after(key: Str, size: Int, smallest: Int, largest: Int) -> Int? {
 }
 
 pub view SizeSlider() {
-  // This lasts until the slider is let go, even if the resizing has been taken back.
-  var is_sliding = false
   live range = session.bench.size_range()
 
   fn slide(size: Int) {
-    if not @is_sliding { session.start_resizing() }
-    @is_sliding = true
-    session.resize(size)
-  }
+    if not grips.is_down(:slider) {
+      grips.take_hold(:slider)
+      session.start_resizing()
+    }
 
-  fn release(is_interrupted: Bool = false) {
-    @is_sliding = false
-    session.end_resizing(is_interrupted)
+    session.resize(size)
   }
 
   // Left to itself, a slider would report each repeat of a key as a finished change.
@@ -103,9 +100,9 @@ pub view SizeSlider() {
       max={@range.1}
       value={session.drum.outline.size()}
       on.input={slide(value)}
-      on.change={release()}
-      on.pointerup={release()}
-      on.pointercancel={release(is_interrupted: true)}
+      on.change={grips.let_go(:slider)}
+      on.pointerup={grips.let_go(:slider)}
+      on.pointercancel={grips.let_go(:slider, is_interrupted: true)}
       on.keydown={press_key(event)}
       on.keyup={held_key.release(event)}
       on.blur={held_key.let_go()}
