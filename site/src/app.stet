@@ -41,9 +41,9 @@ var listener = Listener()
 fn press_key(event: KeyEvent) {
   shortcut = @listener.press(event, @commands) else return
   match shortcut {
-    :undo => session.undo()
-    :redo => session.redo()
-    :let_go => session.cancel()
+    :undo => session.change_bench(it => it.undo())
+    :redo => session.change_bench(it => it.redo())
+    :let_go => session.change_bench(it => it.cancel())
   }
 }
 

@@ -4,6 +4,7 @@ import ../drum/outline { Outline }
 import ../game/hint { Hint, suggest }
 import ../game/score { Target }
 import ./session
+import ./tools
 
 // `hint` is none if no move was found that helps.
 pub data Advice { outline: Outline, target: Target, hint: Hint? }
@@ -21,10 +22,17 @@ pub live current: Advice? = match @latest {
 }
 
 fn ask() {
-  session.use_touch(session.touch)
+  // A hint is for the drum at rest, and the pen couldn't follow its arrow.
+  session.change_bench(it => it.cancel())
+  tools.put_down_pen()
+
   hint = suggest(session.drum, session.target)
-  if hint is some(:tug(_, touch, _)) { session.use_touch(touch) }
+  if hint is some(:tug(_, touch, _)) { tools.use_touch(touch) }
   @latest = Advice { outline: session.drum.outline, target: session.target, hint }
+}
+
+fn follow(hint: Hint, outline: Outline) {
+  session.change_bench(it => it.reshape(hint.applied_to(outline)))
 }
 
 pub view HintButton() {
@@ -44,9 +52,7 @@ pub view AdviceWords(advice: Advice) {
       none => "No single tug seems to help from here. Read the clue again, and try drawing a fresh outline."
     }
     if advice.hint is some(hint) {
-      <button class="link" on.click={session.reshape(hint.applied_to(advice.outline))}>
-        "Do it for me"
-      </button>
+      <button class="link" on.click={follow(hint, advice.outline)}>"Do it for me"</button>
     }
   </span>
 }

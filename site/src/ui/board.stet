@@ -9,9 +9,10 @@ import ./input
 import ./pottery { Pot, svg_points }
 import ./session
 import ./skins { MovingSkin }
+import ./tools
 
 pub view Board() {
-  <div class="board" class.drawing={session.has_pen}>
+  <div class="board" class.drawing={tools.has_pen}>
     <svg viewBox="0 0 {board_size} {board_size}" aria-hidden="true">
       <Pot outline={session.drum.outline} is_glazed={session.is_matched}/>
     </svg>
@@ -37,12 +38,12 @@ pub view Board() {
       if session.bench.gesture is :drawing(stroke) {
         <Stroke points={if input.is_drawing_by_keys { stroke + [input.spot] } else { stroke }}/>
       }
-      if advice.current is some(given) and not session.has_pen { <AdviceArrow advice={given}/> }
-      if input.hand is some(place) and not session.has_pen { <Hand place={place}/> }
+      if advice.current is some(given) and not tools.has_pen { <AdviceArrow advice={given}/> }
+      if input.hand is some(place) and not tools.has_pen { <Hand place={place}/> }
       <circle class="spot" cx={input.spot.x} cy={input.spot.y} r="14"/>
     </svg>
     <p id="board-keys">
-      if session.has_pen {
+      if tools.has_pen {
         "The arrows move the ring. Space puts a corner there, and Enter closes the loop."
       } else {
         "Left and Right walk round the rim. Up pulls it out, and Down pushes it in. "
@@ -57,7 +58,7 @@ view Hand(place: Point) {
   outline = session.drum.outline
   held = outline.nearest_to(place)
 
-  for i, share in shares_of_tug(outline, held, session.touch) key i {
+  for i, share in shares_of_tug(outline, held, tools.touch) key i {
     if share > 0.02 {
       <circle class="follower" cx={outline.at(i).x} cy={outline.at(i).y} r={1.5 + 4.0 * share}/>
     }

@@ -2,6 +2,7 @@
 import ../drum/drum { Refusal }
 import ./advice { AdviceWords }
 import ./session
+import ./tools
 
 table explain(reason: Refusal) -> Str {
   :crossed        => "Refused: that rim crosses itself, so it fences off more than one patch of skin."
@@ -14,7 +15,7 @@ pub view Caption() {
   <p role="status" class="caption" class.refusal={session.bench.refused is not none}>
     if session.bench.refused is some(refused) {
       {explain(refused.reason)}
-    } else if session.has_pen {
+    } else if tools.has_pen {
       "Draw one loop, anywhere on the board. It closes when you let go."
     } else if session.is_matched {
       <span>

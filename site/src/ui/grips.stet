@@ -5,6 +5,7 @@
 // it as a step.
 import ../game/bench { Gesture }
 import ./session
+import ./tools
 
 // A pointer on the board, a drag of Size, or a held key.
 pub type Grip = pointer(id: Int) | slider | key(name: Text)
@@ -55,5 +56,5 @@ pub fn finish_on_board() {
   session.change_bench(it => it.finish())
 
   // Once a drawing is accepted, the next thing to do is to tug it.
-  if session.bench.refused is none { session.put_down_pen() }
+  if session.bench.refused is none { tools.put_down_pen() }
 }

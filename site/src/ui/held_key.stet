@@ -1,12 +1,14 @@
 // A key that changes the drum is one gesture for as long as it's held, as a drag is.
+import ../game/bench { Bench }
 import ./grips
+import ./session
 
-// Calls `start` for a fresh press. Returns false for a repeat of a key whose hold has ended.
-pub fn press(event: KeyEvent, start: fn()) -> Bool {
+// A fresh press calls `start`. Returns false for a repeat of a key whose hold has ended.
+pub fn press(event: KeyEvent, start: fn(edit Bench)) -> Bool {
   if grips.is_down(:key(event.key)) { return true }
   if event.repeat { return false }
   grips.take_hold(:key(event.key))
-  start()
+  session.change_bench(start)
   true
 }
 

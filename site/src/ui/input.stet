@@ -6,6 +6,7 @@ import ./grips { Grip }
 import ./held_key
 import ./player
 import ./session
+import ./tools
 
 // An arrow key moves the hand along by this many points, or moves the rim by this far.
 const key_stride = 4
@@ -37,11 +38,11 @@ pub fn press(event: PointerEvent) {
 
   place = place_of(event)
   grips.take_hold(:pointer(event.id))
-  if session.has_pen {
+  if tools.has_pen {
     draw_to(place)
   } else if is_near_rim(place) {
     @hand = place
-    session.start_tug(place)
+    session.change_bench(it => it.start_tug(place, tools.touch))
   } else if session.drum.has_skin_at(place) {
     player.tap(place)
   }
@@ -49,7 +50,7 @@ pub fn press(event: PointerEvent) {
 
 // A drawing that the keys have begun can be carried on by the pointer.
 fn draw_to(place: Point) {
-  if session.bench.is_idle() { session.start_drawing(place) } else { session.move_to(place) }
+  session.change_bench(it => if it.is_idle() { it.start_drawing(place) } else { it.move_to(place) })
 }
 
 pub fn move(event: PointerEvent) {
@@ -57,7 +58,7 @@ pub fn move(event: PointerEvent) {
   if session.bench.is_idle() {
     @hand = if is_near_rim(place) { place } else { none }
   } else if grips.is_down(:pointer(event.id)) {
-    session.move_to(place)
+    session.change_bench(it => it.move_to(place))
     @hand = place
   }
 }
@@ -81,7 +82,7 @@ pub fn press_key(event: KeyEvent) {
       draw_to(@spot)
       grips.finish_on_board()
     }
-    " " | "Enter" if session.has_pen => draw_to(@spot)
+    " " | "Enter" if tools.has_pen => draw_to(@spot)
     " " | "Enter" => if session.drum.has_skin_at(@spot) { player.tap(@spot) }
     else => return
   }
@@ -91,10 +92,10 @@ pub fn press_key(event: KeyEvent) {
 
 fn press_arrow(direction: Point, event: KeyEvent) {
   held = if @hand is some(place) { session.drum.outline.nearest_to(place) } else { 0 }
-  if session.has_pen or event.shift {
+  if tools.has_pen or event.shift {
     @spot = on_board(@spot + direction * grid.spacing)
   } else if direction.x == 0.0 {
-    if held_key.press(event, () => session.start_nudging()) and @is_nudging {
+    if held_key.press(event, it => it.start_nudging()) and @is_nudging {
       nudge(held, -direction.y * key_nudge)
     }
   } else {
@@ -104,6 +105,6 @@ fn press_arrow(direction: Point, event: KeyEvent) {
 
 fn nudge(held: Int, distance: F64) {
   to = session.drum.outline.at(held) + session.drum.outline.outward(held) * distance
-  session.nudge(held, to)
+  session.change_bench(it => it.nudge(held, tools.touch, to))
   @hand = to
 }

@@ -2,11 +2,7 @@
 import router
 import widgets/toasts
 import ../drum/code
-import ../drum/outline { Outline }
-import ../drum/point { Point }
-import ../drum/shaping { Touch }
 import ../game/bench { Bench }
-import ../game/mysteries { round_drum }
 import ../game/puzzle { Puzzle }
 import ./progress { Way }
 
@@ -21,8 +17,6 @@ pub live is_by_ear = @way == :by_ear
 
 live saved_drum = progress.drum_for(@puzzle, @way)
 pub var bench = Bench(@saved_drum)
-pub var touch = Touch.palm
-pub var has_pen = false
 pub var is_unveiling = false
 
 // The tone that's being held Together with the mystery's.
@@ -87,7 +81,7 @@ task follow_other_tabs {
 
   if @is_saved { return }
   close_unveiling()
-  reshape(@saved_drum.outline)
+  @bench.reshape(@saved_drum.outline)
   @load_count += 1
 }
 
@@ -131,38 +125,9 @@ fn load_bench() {
   @load_count += 1
 }
 
-pub fn use_touch(chosen: Touch) {
-  @touch = chosen
-  @has_pen = false
-  cancel()
-}
-
-pub fn use_pen() {
-  @has_pen = true
-  cancel()
-}
-
-pub fn put_down_pen() { @has_pen = false }
-
 // Only this file can change the bench, so the others hand it their changes.
 pub fn change_bench(change: fn(edit Bench)) { change(edit @bench) }
 
-pub fn start_tug(place: Point) { @bench.start_tug(place, @touch) }
-pub fn start_drawing(place: Point) { @bench.start_drawing(place) }
-pub fn move_to(place: Point) { @bench.move_to(place) }
-pub fn cancel() { @bench.cancel() }
-
-pub fn start_resizing() { @bench.start_resizing() }
-pub fn resize(size: Int) { @bench.resize(size) }
-
-pub fn start_nudging() { @bench.start_nudging() }
-pub fn nudge(held: Int, to: Point) { @bench.nudge(held, @touch, to) }
-
-pub fn undo() { @bench.undo() }
-pub fn redo() { @bench.redo() }
-pub fn reshape(outline: Outline) { @bench.reshape(outline) }
-pub fn start_over() { reshape(round_drum().outline) }
-
 pub fn bring_back_closest() {
-  if @can_bring_back_closest and @closest is some(closest) { reshape(closest.outline) }
+  if @can_bring_back_closest and @closest is some(closest) { @bench.reshape(closest.outline) }
 }

@@ -1,9 +1,11 @@
 // The tools beside the board, and the slider under it.
 import icons { Icon }
 import ../drum/shaping { Touch }
+import ../game/mysteries { round_drum }
 import ./grips
 import ./held_key
 import ./session
+import ./tools
 
 pub view Toolbox() {
   // The button is disabled by its own press, and would drop the focus.
@@ -17,24 +19,32 @@ pub view Toolbox() {
       for touch in Touch.all {
         <button
           class="plain"
-          aria-pressed={session.touch == touch and not session.has_pen}
-          on.click={session.use_touch(touch)}
+          aria-pressed={tools.touch == touch and not tools.has_pen}
+          on.click={tools.use_touch(touch)}
         >
           <Bump width={touch.reach / 48.0}/>{touch.label}
         </button>
       }
-      <button class="plain" aria-pressed={session.has_pen} on.click={session.use_pen()}>
+      <button class="plain" aria-pressed={tools.has_pen} on.click={tools.use_pen()}>
         <Icon name={icons.pencil}/>"Draw"
       </button>
     </div>
     <div id="steps" role="group" aria-label="Steps" tabindex="-1">
-      <button class="plain" disabled={not session.bench.can_undo()} on.click={session.undo()}>
+      <button
+        class="plain"
+        disabled={not session.bench.can_undo()}
+        on.click={session.change_bench(it => it.undo())}
+      >
         <Icon name={icons.undo_2}/>"Undo"
       </button>
-      <button class="plain" disabled={not session.bench.can_redo()} on.click={session.redo()}>
+      <button
+        class="plain"
+        disabled={not session.bench.can_redo()}
+        on.click={session.change_bench(it => it.redo())}
+      >
         <Icon name={icons.redo_2}/>"Redo"
       </button>
-      <button class="plain" on.click={session.start_over()}>
+      <button class="plain" on.click={session.change_bench(it => it.reshape(round_drum().outline))}>
         <Icon name={icons.circle}/>"Reset"
       </button>
       <button
@@ -78,17 +88,19 @@ pub view SizeSlider() {
   fn slide(size: Int) {
     if not grips.is_down(:slider) {
       grips.take_hold(:slider)
-      session.start_resizing()
+      session.change_bench(it => it.start_resizing())
     }
 
-    session.resize(size)
+    session.change_bench(it => it.resize(size))
   }
 
   // Left to itself, a slider would report each repeat of a key as a finished change.
   fn press_key(event: KeyEvent) {
     size = size_after(event.key, session.drum.outline.size(), @range.0, @range.1) else return
     event.prevent_default()
-    if held_key.press(event, () => session.start_resizing()) { session.resize(size) }
+    if held_key.press(event, it => it.start_resizing()) {
+      session.change_bench(it => it.resize(size))
+    }
   }
 
   <label class="size">
