@@ -10,6 +10,7 @@ import ./ui/gauge { GaugeStrip }
 import ./ui/giving { GiveButton }
 import ./ui/mystery_card { MysteryCard, Shelf }
 import ./ui/player
+import ./ui/saving  // Nothing calls this. Its tasks start with the page.
 import ./ui/session
 import ./ui/speaker { Speaker, WebAudioSpeaker }
 import ./ui/tips { Tips }
@@ -17,6 +18,7 @@ import ./ui/together { TogetherStrip }
 import ./ui/tones { Tones }
 import ./ui/toolbox { SizeSlider, Toolbox }
 import ./ui/unveiling { Unveiling }
+import ./ui/winning
 
 // The tones are worked out at every move of a drag, so that part runs as Wasm.
 const config = site.Config { wasm: ["site/src/algebra/subspace", "site/src/algebra/inertia"] }
@@ -85,7 +87,7 @@ view Page() {
         <Tips/>
       </div>
     </main>
-    if session.is_unveiling { <Unveiling/> }
+    if winning.is_unveiling { <Unveiling/> }
     <ToastList/>
   </div>
 }

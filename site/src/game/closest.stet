@@ -33,6 +33,7 @@ pub fn ClosestDrums.offer(edit self, puzzle: Puzzle, drum: Drum) {
     identical(self, old self) or target.is_matched_by(drum)
   }
 
-  if @get(puzzle) is some(kept) and not puzzle.target.is_closer(drum, kept) { return }
-  @codes[puzzle.name] = code.encode(drum.outline)
+  if puzzle.target.is_new_closest(drum, @get(puzzle)) {
+    @codes[puzzle.name] = code.encode(drum.outline)
+  }
 }

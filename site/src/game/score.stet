@@ -61,6 +61,12 @@ pub fn Target.is_closer(self, drum: Drum, other: Drum) -> Bool {
   @distance_to(drum) < @distance_to(other)
 }
 
+// `kept` is the closest drum so far, if there is one. It stays if the two are equally close.
+pub fn Target.is_new_closest(self, drum: Drum, kept: Drum?) -> Bool {
+  other = kept else return true
+  @is_closer(drum, other)
+}
+
 // Nobody is set a puzzle that has no answer, since making the hidden outline always wins.
 pub proof fn hidden_outline_wins(hidden: Drum, made: Drum, tone_count: ToneCount, tolerance: Size) {
   require identical(made.outline, hidden.outline)

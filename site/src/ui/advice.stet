@@ -5,6 +5,7 @@ import ../game/hint { Hint, suggest }
 import ../game/score { Target }
 import ./session
 import ./tools
+import ./winning
 
 // `hint` is none if no move was found that helps.
 pub data Advice { outline: Outline, target: Target, hint: Hint? }
@@ -36,7 +37,7 @@ fn follow(hint: Hint, outline: Outline) {
 }
 
 pub view HintButton() {
-  <button disabled={session.is_matched} on.click={ask()}>
+  <button disabled={winning.is_matched} on.click={ask()}>
     <Icon name={icons.lightbulb}/>"Hint"
   </button>
 }

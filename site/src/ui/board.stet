@@ -10,11 +10,12 @@ import ./pottery { Pot, svg_points }
 import ./session
 import ./skins { MovingSkin }
 import ./tools
+import ./winning
 
 pub view Board() {
   <div class="board" class.drawing={tools.has_pen}>
     <svg viewBox="0 0 {board_size} {board_size}" aria-hidden="true">
-      <Pot outline={session.drum.outline} is_glazed={session.is_matched}/>
+      <Pot outline={session.drum.outline} is_glazed={winning.is_matched}/>
     </svg>
     <MovingSkin/>
     <svg

@@ -3,6 +3,7 @@ import icons { Icon }
 import ../game/score { Verdict }
 import ./player
 import ./session
+import ./winning
 
 table describe(verdict: Verdict) -> Str {
   :low     => "Low"
@@ -34,19 +35,19 @@ pub view CheckButton() {
   // The button is disabled by its own press, and would drop the focus.
   fn check() {
     Window.focus("checking")
-    session.check_drum()
+    winning.check_drum()
   }
 
   <div id="checking" role="group" aria-label="Checks" tabindex="-1">
     <p role="status">
-      <span class="count">{session.checks.count.with_noun("check", "checks")}</span>
-      if session.answer is some(verdicts) {
+      <span class="count">{winning.checks.count.with_noun("check", "checks")}</span>
+      if winning.answer is some(verdicts) {
         for tone, verdict in verdicts key tone {
           <span class="sr-only">" Tone {tone + 1}: {describe(verdict)}."</span>
         }
       }
     </p>
-    <button class="primary" disabled={not session.can_check} on.click={check()}>
+    <button class="primary" disabled={not winning.can_check} on.click={check()}>
       <Icon name={icons.check}/>"Check my drum"
     </button>
   </div>
@@ -54,7 +55,7 @@ pub view CheckButton() {
 
 // This keeps its room while it's empty, so that nothing moves as a drag begins.
 pub view Answer(tone: Int) {
-  live verdict = session.answer.map(verdicts => verdicts[tone])
+  live verdict = winning.answer.map(verdicts => verdicts[tone])
 
   <span class="answer" class.in-tune={@verdict == :in_tune}>
     if @verdict is some(given) { {describe(given)} }

@@ -6,6 +6,7 @@ import ./player
 import ./pottery { Portrait }
 import ./progress
 import ./session
+import ./winning
 
 pub view Shelf() {
   <nav class="shelf" aria-label="Mystery drums">
@@ -48,11 +49,11 @@ view Ear() {
 
 pub view MysteryCard() {
   <section class="mystery" aria-label="The mystery drum">
-    if session.is_solved { <Portrait outline={session.puzzle.hidden.outline}/> } else { <Veil/> }
+    if winning.is_solved { <Portrait outline={session.puzzle.hidden.outline}/> } else { <Veil/> }
     <div>
       <h2>
         {session.puzzle.heading}
-        if session.is_solved { " was {session.puzzle.title}" }
+        if winning.is_solved { " was {session.puzzle.title}" }
       </h2>
       <p class="clue">{session.puzzle.clue}</p>
       <button class="hear" on.click={player.recite(:mystery)}>

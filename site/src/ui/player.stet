@@ -4,6 +4,7 @@ import ../game/score { Reading }
 import ../game/voice { Note, Singer }
 import ./session
 import ./speaker { Speaker }
+import ./winning
 
 const chord_time = 1300ms
 const tone_time = 650ms
@@ -13,6 +14,12 @@ pub data Sound { singer: Singer, tone: Int?, strengths: List<F64> }
 
 pub var is_muted = false
 pub var sounding: Sound? = none
+
+// The tone that's being held Together with the mystery's.
+pub var paired_tone: Int? = none
+
+// The drum has just come from storage, and not from the player's hand.
+var is_newly_loaded = false
 
 live tone_count = session.readings.size
 
@@ -36,10 +43,12 @@ pub fn toggle_mute() {
 }
 
 pub fn toggle_pair(tone: Int) {
-  if session.paired_tone == tone { return session.unpair() }
+  if @paired_tone == tone { return unpair() }
   @chosen_tone = tone
-  session.pair(tone)
+  @paired_tone = tone
 }
+
+fn unpair() { @paired_tone = none }
 
 // Strikes a drum, and then plays its tones one at a time.
 pub fn recite(singer: Singer) {
@@ -85,19 +94,19 @@ pub fn sound_chord(sound: Sound, is_held: Bool = false) {
 // The speaker gets exactly the two pitches that are being scored for that tone at that moment.
 pub fn sound_pair() {
   claim before Speaker.hold(notes) {
-    session.paired_tone is some(tone)
+    @paired_tone is some(tone)
       and notes.map(note => note.pitch)
         == [session.readings[tone].pitch, session.readings[tone].wanted]
   }
 
   if @is_muted { return }
-  if session.paired_tone is some(tone) { Speaker.hold(voice.pair(session.readings[tone])) }
+  if @paired_tone is some(tone) { Speaker.hold(voice.pair(session.readings[tone])) }
 }
 
 action play(sounds: List<Sound>) {
   restart if running
 
-  session.unpair()
+  unpair()
   for sound in sounds {
     @sounding = sound
     sound_chord(sound)
@@ -112,30 +121,42 @@ fn stop_playing() {
   @sounding = none
 }
 
+// Call this on putting a drum from storage on the bench, so that it doesn't ring.
+pub fn follow_quietly() {
+  @is_newly_loaded = true
+  follow_drum.restart()
+}
+
+// This comes before the tasks that sound a pair, since the next puzzle may list fewer tones.
+task follow_puzzle {
+  restart on session.puzzle.name, session.way
+
+  unpair()
+  follow_quietly()
+}
+
 // Each pair starts afresh, so that the last one doesn't slide to it through pitches of neither.
 task follow_pair {
-  restart on session.paired_tone
+  restart on @paired_tone
 
   // A sound that ends a pair has taken its place already.
-  if session.paired_tone is none and @sounding is not none { return }
+  if @paired_tone is none and @sounding is not none { return }
   stop_playing()
   Speaker.hush()
   sound_pair()
 }
 
 live is_being_shaped = session.bench.gesture is :tugging(_, _, _) | :sizing | :nudging
-var followed_loads = 0
 
 // A change to the drum cuts off whatever was sounding, so an old outline is never heard. The drum
 // hums while it's being shaped, and rings once when it has its new shape. One that's only been
 // loaded keeps quiet. A pair that's being held takes the place of all that, and follows the drum.
 task follow_drum {
-  restart on session.readings, @is_being_shaped, session.load_count
+  restart on session.readings, @is_being_shaped
 
   stop_playing()
-  was_loaded = @followed_loads != session.load_count
-  @followed_loads = session.load_count
-  if session.paired_tone is not none {
+  was_loaded = replace(edit @is_newly_loaded, false)
+  if @paired_tone is not none {
     sound_pair()
   } else if was_loaded {
     Speaker.hush()
@@ -149,7 +170,7 @@ task follow_drum {
 // This comes after `follow_drum`, so that a winning move that was made with a pair held doesn't
 // ring.
 task end_pair_at_unveiling {
-  run while session.is_unveiling
+  run while winning.is_unveiling
 
-  session.unpair()
+  unpair()
 }

@@ -7,7 +7,7 @@ pub view TogetherButton(tone: Int, children: view()) {
   <button
     class="small together"
     aria-label="Together {tone + 1}"
-    aria-pressed={session.paired_tone == tone}
+    aria-pressed={player.paired_tone == tone}
     on.click={player.toggle_pair(tone)}
   >
     children()

@@ -2,6 +2,7 @@
 import icons { Icon }
 import ../drum/shaping { Touch }
 import ../game/mysteries { round_drum }
+import ./closest
 import ./grips
 import ./held_key
 import ./session
@@ -11,7 +12,7 @@ pub view Toolbox() {
   // The button is disabled by its own press, and would drop the focus.
   fn bring_back_closest() {
     Window.focus("steps")
-    session.bring_back_closest()
+    closest.bring_back()
   }
 
   <div class="toolbox">
@@ -49,10 +50,8 @@ pub view Toolbox() {
       </button>
       <button
         class="plain"
-        title={
-          if session.is_closest_withheld { "By ear, this waits until you've won." } else { none }
-        }
-        disabled={not session.can_bring_back_closest}
+        title={if closest.is_withheld { "By ear, this waits until you've won." } else { none }}
+        disabled={not closest.can_bring_back}
         on.click={bring_back_closest()}
       >
         <Icon name={icons.target}/>"Closest"

@@ -8,13 +8,14 @@ import ../game/puzzle { Puzzle }
 import ./player
 import ./pottery { Portrait }
 import ./session
+import ./winning
 
 pub view Unveiling() {
-  <Dialog class="unveiling" aria-label="A match" on.close={session.close_unveiling()}>
+  <Dialog class="unveiling" aria-label="A match" on.close={winning.close_unveiling()}>
     <p class="banner">"The two drums agree"</p>
     <h2>"It was {session.puzzle.title}"</h2>
     if session.is_by_ear {
-      <p class="by-ear">"Matched by ear in {session.checks.count.with_noun("check", "checks")}"</p>
+      <p class="by-ear">"Matched by ear in {winning.checks.count.with_noun("check", "checks")}"</p>
     }
     <div class="drums">
       <Exhibit drum={session.drum} label="Your drum"/>
@@ -24,7 +25,7 @@ pub view Unveiling() {
     <p class="lesson">{session.puzzle.lesson}</p>
     <div class="choices">
       <button on.click={player.compare()}><Icon name={icons.ear}/>"Hear both"</button>
-      <button on.click={session.close_unveiling()}>"Keep shaping"</button>
+      <button on.click={winning.close_unveiling()}>"Keep shaping"</button>
       if session.puzzle.mystery?.next() is some(next) {
         <button class="primary" autofocus on.click={session.choose(Puzzle.from_shelf(next))}>
           "Next mystery"
