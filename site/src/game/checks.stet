@@ -4,7 +4,8 @@ import ../drum/code
 import ../drum/drum { Drum }
 import ./score { Target, Verdict }
 
-// One puzzle's checks. `last_drum` is the code of the drum that was last checked.
+// One puzzle's checks. `is_won` says that one of them won it, which an ordinary match never does.
+// `last_drum` is the code of the drum that was last checked.
 pub type Checks {
   pub readonly count: Size = 0,
   pub readonly is_won: Bool = false,

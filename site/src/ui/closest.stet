@@ -1,9 +1,10 @@
 // The closest drum that the player has had for this puzzle, and when it can be brought back.
-import ./progress
 import ./session
 import ./winning
 
-pub live kept = progress.closest_for(session.puzzle, session.way)
+// Getting a drum works out its tones. With this step between, other saves don't bring that about.
+live all_kept = session.work.closest
+pub live kept = @all_kept.get(session.puzzle)
 
 // By ear, this would tell whether each move had come closer, so it waits until the puzzle is won.
 pub live is_withheld = session.is_by_ear and not winning.is_solved

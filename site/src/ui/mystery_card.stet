@@ -11,10 +11,10 @@ import ./winning
 pub view Shelf() {
   <nav class="shelf" aria-label="Mystery drums">
     for mystery in Mystery.all {
-      <ShelfButton mystery={mystery} is_solved={progress.is_solved(mystery.name, session.way)}/>
+      <ShelfButton mystery={mystery} is_solved={session.work.solved.has(mystery.name)}/>
     }
     if session.gift is some(gift) {
-      has_ear = progress.checks_for(gift.name).is_won
+      has_ear = progress.is_won_by_ear(gift.name)
       <button
         class="plain"
         aria-label="{gift.heading}{if has_ear { ", matched by ear" } else { "" }}"
@@ -29,7 +29,7 @@ pub view Shelf() {
 }
 
 view ShelfButton(mystery: Mystery, is_solved: Bool) {
-  has_ear = progress.checks_for(mystery.name).is_won
+  has_ear = progress.is_won_by_ear(mystery.name)
   standing = if has_ear { ", matched by ear" } else if is_solved { ", matched" } else { "" }
 
   <button

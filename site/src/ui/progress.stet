@@ -5,7 +5,7 @@ import ../drum/code
 import ../drum/drum { Drum }
 import ../game/checks { Checks }
 import ../game/closest { ClosestDrums }
-import ../game/mysteries { Mystery, round_drum }
+import ../game/mysteries { Mystery }
 import ../game/old_gifts
 import ../game/puzzle { Puzzle }
 
@@ -27,85 +27,91 @@ live saved_closest = storage.slot("closest", ClosestDrums())
 // A notice that this couldn't be saved would give away that the drum had come closer.
 live saved_closest_by_ear = storage.slot("closest-by-ear", ClosestDrums(), shows_notice: false)
 
+// What one way of playing has saved, by the name of each puzzle. A puzzle is solved once it has
+// been matched, whatever becomes of its drum.
+pub data Work { drums: Map<Text, Text>, solved: List<Text>, closest: ClosestDrums }
+
+// Only this and `write` choose between the two ways' slots. A win by ear solves a puzzle in
+// ordinary play too, but not the other way round.
+fn work_in(way: Way) -> Work {
+  won_by_ear = @saved_by_ear.value.checks.keys().filter(name => is_won_by_ear(name))
+  match way {
+    :ordinary => Work {
+      drums: @saved.value.drums,
+      solved: @saved.value.solved + won_by_ear,
+      closest: @saved_closest.value,
+    }
+    :by_ear => Work {
+      drums: @saved_by_ear.value.drums,
+      solved: won_by_ear,
+      closest: @saved_closest_by_ear.value,
+    }
+  }
+}
+
+// That puzzle's work can be found in this by its name, even if it was saved under an old one.
+pub fn work_for(puzzle: Puzzle, way: Way) -> Work {
+  var work = work_in(way)
+  if puzzle.mystery is none {
+    old_gifts.carry_over(puzzle, edit work.drums, edit work.solved)
+  }
+
+  work
+}
+
+// Each way of playing keeps two drums for a puzzle.
+type Role = latest | closest
+
+// Each change is made to the newest saved value, so another tab's work isn't lost.
+fn write(puzzle: Puzzle, way: Way, role: Role, drum: Drum) {
+  match (way, role) {
+    (:ordinary, :latest) => @saved.change(it => it.drums[puzzle.name] = code.encode(drum.outline))
+    (:by_ear, :latest) =>
+      @saved_by_ear.change(it => it.drums[puzzle.name] = code.encode(drum.outline))
+    (:ordinary, :closest) => @saved_closest.change(it => it.offer(puzzle, drum))
+    (:by_ear, :closest) => @saved_closest_by_ear.change(it => it.offer(puzzle, drum))
+  }
+}
+
+pub fn keep_drum(puzzle: Puzzle, way: Way, drum: Drum) {
+  write(puzzle, way, :latest, drum)
+  keep_place(puzzle)
+  retry_failed_saves()
+}
+
+pub fn offer_closest(puzzle: Puzzle, way: Way, drum: Drum) { write(puzzle, way, :closest, drum) }
+pub fn mark_solved(puzzle: Puzzle) { @saved.change(it => it.solved.push(puzzle.name)) }
+
 pub fn checks_for(name: Str) -> Checks { @saved_by_ear.value.checks.get(name) else Checks() }
-
-// A win by ear is an ordinary match too, but not the other way round.
-pub fn is_solved(name: Str, way: Way) -> Bool {
-  checks_for(name).is_won or (way == :ordinary and @saved.value.solved.has(name))
-}
-
-// A match is only taken from an old name that's exact, since a near one may be another gift's.
-pub fn is_won(puzzle: Puzzle, way: Way) -> Bool {
-  is_solved(puzzle.name, way)
-    or (puzzle.mystery is none and is_solved(old_gifts.name_of(puzzle.hidden), way))
-}
-
-pub fn latest_mystery() -> Mystery { Mystery.from_name(@saved.value.latest) else :egg }
-
-pub fn latest_way() -> Way {
-  if @saved_switch.value { :by_ear } else { :ordinary }
-}
-
-pub fn drum_for(puzzle: Puzzle, way: Way) -> Drum {
-  text = saved_code(puzzle, way) else return round_drum()
-  code.decode(text) else round_drum()
-}
-
-fn saved_code(puzzle: Puzzle, way: Way) -> Text? {
-  if way == :by_ear { return @saved_by_ear.value.drums.get(puzzle.name) }
-
-  drums = @saved.value.drums
-  if drums.has(puzzle.name) or puzzle.mystery is not none { return drums.get(puzzle.name) }
-  drums.get(try old_gifts.nearest_name(puzzle.hidden, drums.keys()))
-}
-
-pub fn keep_drum(name: Str, way: Way, drum: Drum) {
-  text = code.encode(drum.outline)
-  match way {
-    :ordinary => @saved.change(it => it.drums[name] = text)
-    :by_ear => @saved_by_ear.change(it => it.drums[name] = text)
-  }
-
-  keep_place(name)
-}
-
-pub fn closest_for(puzzle: Puzzle, way: Way) -> Drum? {
-  match way {
-    :ordinary => @saved_closest.value.get(puzzle)
-    :by_ear => @saved_closest_by_ear.value.get(puzzle)
-  }
-}
-
-// The drum is compared with the newest saved one, so another tab's closer drum isn't lost.
-pub fn offer_closest(puzzle: Puzzle, way: Way, drum: Drum) {
-  match way {
-    :ordinary => @saved_closest.change(it => it.offer(puzzle, drum))
-    :by_ear => @saved_closest_by_ear.change(it => it.offer(puzzle, drum))
-  }
-}
-
-// Work that there was no room for is saved with this, whichever way it was played.
-pub fn keep_place(name: Str) {
-  @saved.change(it => it.latest = name)
-  if @saved_by_ear.has_failed {
-    @saved_by_ear.change(_ => {})
-  }
-
-  if @saved_closest.has_failed {
-    @saved_closest.change(_ => {})
-  }
-
-  if @saved_closest_by_ear.has_failed {
-    @saved_closest_by_ear.change(_ => {})
-  }
-}
-
-pub fn keep_way(way: Way) { @saved_switch.set(way == :by_ear) }
-pub fn mark_solved(name: Str) { @saved.change(it => it.solved.push(name)) }
+pub fn is_won_by_ear(name: Str) -> Bool { checks_for(name).is_won }
 
 // Adds to the newest saved count, so no other tab's check is lost. Returns whether this one wins.
 pub fn record_check(puzzle: Puzzle, drum: Drum) -> Bool {
   @saved_by_ear.change(
     it => it.checks.get_or_insert(puzzle.name, Checks()).record(drum, puzzle.target)
   )
+}
+
+pub fn latest_mystery() -> Mystery { Mystery.from_name(@saved.value.latest) else :egg }
+pub fn keep_place(puzzle: Puzzle) { @saved.change(it => it.latest = puzzle.name) }
+
+pub fn latest_way() -> Way {
+  if @saved_switch.value { :by_ear } else { :ordinary }
+}
+
+pub fn keep_way(way: Way) { @saved_switch.set(way == :by_ear) }
+
+// Saves any work that there was no room for, whichever way it was played. This goes with
+// `keep_place`, which has just written the one slot of work that's left out here.
+pub fn retry_failed_saves() {
+  retry(@saved_by_ear)
+  retry(@saved_closest)
+  retry(@saved_closest_by_ear)
+}
+
+// A slot keeps the value that it couldn't save, and any change, even an empty one, writes it again.
+fn retry<T: Json + Copy + Owned>(slot: storage.slot<T>) {
+  if slot.has_failed {
+    slot.change(_ => {})
+  }
 }

@@ -23,9 +23,7 @@ task keep_closest {
 task save_drum {
   restart on @settled.outline
 
-  if not @is_saved {
-    progress.keep_drum(session.puzzle.name, session.way, @settled)
-  }
+  if not @is_saved { progress.keep_drum(session.puzzle, session.way, @settled) }
 }
 
 // Another tab's change comes in as one step, so Undo still leads to the drum that was here.

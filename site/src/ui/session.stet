@@ -3,6 +3,7 @@ import router
 import widgets/toasts
 import ../drum/code
 import ../game/bench { Bench }
+import ../game/mysteries { round_drum }
 import ../game/puzzle { Puzzle }
 import ./progress { Way }
 
@@ -15,7 +16,11 @@ pub var puzzle = @gift else Puzzle.from_shelf(progress.latest_mystery())
 pub var way = progress.latest_way()
 pub live is_by_ear = @way == :by_ear
 
-pub live saved_drum = progress.drum_for(@puzzle, @way)
+pub live work = progress.work_for(@puzzle, @way)
+
+// Reading a code works out its tones. With this step between, that waits for the code to change.
+live saved_code = @work.drums.get(@puzzle.name)
+pub live saved_drum = code.decode(@saved_code else "") else round_drum()
 pub var bench = Bench(@saved_drum)
 
 pub live drum = @bench.drum
@@ -36,7 +41,8 @@ pub fn choose(chosen: Puzzle) {
   if chosen.name == @puzzle.name { return }
   @puzzle = chosen
   @bench = Bench(@saved_drum)
-  progress.keep_place(chosen.name)
+  progress.keep_place(chosen)
+  progress.retry_failed_saves()
 }
 
 pub fn play_by(chosen: Way) {

@@ -4,8 +4,7 @@ import ./session
 
 pub var is_unveiling = false
 
-// Once a puzzle has been matched, this stays true whatever becomes of the drum.
-pub live is_solved = progress.is_won(session.puzzle, session.way)
+pub live is_solved = session.work.solved.has(session.puzzle.name)
 
 pub live checks = progress.checks_for(session.puzzle.name)
 
@@ -34,7 +33,7 @@ task notice_first_match {
   restart on session.puzzle.name
 
   if not @is_solved {
-    progress.mark_solved(session.puzzle.name)
+    progress.mark_solved(session.puzzle)
     unveil()
   }
 }
