@@ -82,5 +82,5 @@ test "any lumpy drum has rising tones, and none is deeper than a circle of its a
   expect pitches == pitches.sorted()
 
   // That's a theorem of Faber and Krahn, which the coarse grid blurs by a few cents.
-  expect pitches[0] >= Drum.of(Outline.circle(outline.span() / 2.0)).modes[0].pitch - 5
+  expect pitches[0] >= Drum.of(Outline.circle(outline.exact_size() / 2.0)).modes[0].pitch - 5
 }

@@ -80,11 +80,11 @@ fn Outline.signed_area(self) -> F64 {
   doubled / 2.0
 }
 
-// The diameter of a circle that has the same area.
-pub fn Outline.span(self) -> F64 { 2.0 * (@signed_area().abs() / pi).sqrt() }
+// A drum's size is the diameter of a circle that has the same area.
+pub fn Outline.exact_size(self) -> F64 { 2.0 * (@signed_area().abs() / pi).sqrt() }
 
-// The span in whole units, as Size shows it.
-pub fn Outline.size(self) -> Int { @span().round().to_int_clamped() }
+// In whole units, as Size shows it. A plain `size` is always this whole number.
+pub fn Outline.size(self) -> Int { @exact_size().round().to_int_clamped() }
 
 // The direction that leads straight out of the drum at one of the points, with a length of 1.
 pub fn Outline.outward(self, index: Int) -> Point {

@@ -6,7 +6,7 @@ test "points are moved onto the board, and repeats are left out" {
 }
 
 expect on_board(Point(100.3, 200.9)) == Point(100.25, 201.0)
-expect Outline.circle(300.0).span().is_near(600.0, 0.5)
+expect Outline.circle(300.0).exact_size().is_near(600.0, 0.5)
 
 test "outward is the same whichever way the outline runs" {
   clockwise = Outline.circle(300.0)

@@ -58,36 +58,41 @@ fn points_between(from: Point, to: Point, gap: F64) -> List<Point> {
   List.filled_by(pieces - 1, i => from.toward(to, F64(i + 1) / F64(pieces)))
 }
 
-// What Size makes of an outline. At its own size, that's the very outline.
+// Keeps the shape, and gives it about that size, or else the largest that fits on the board. A hint
+// uses this, since it aims between whole sizes, and needn't mind that rounding the points may miss.
+pub fn scaled(outline: Outline, exact_size: F64) -> Outline {
+  Outline.through(scaled_points(outline, exact_size))
+}
+
+// The Size slider needs this in place of `scaled`, since it shows the size that comes out, and an
+// arrow would stick if that were missed. At its own size, this gives the very outline.
 pub fn at_size(outline: Outline, size: Int) -> Outline {
   if size == outline.size() { return outline }
 
   // Rounding the points can put a thin drum's size out, so they're eased until it's right.
-  goal = min(size, largest_span(outline).round().to_int_clamped())
-  var points = scaled(outline, F64(size)), sized = Outline.through(points)
+  goal = min(size, largest_exact_size(outline).round().to_int_clamped())
+  var points = scaled_points(outline, F64(size)), sized = Outline.through(points)
   for i in 0..points.size {
     if sized.size() == goal { break }
-    points[i] += outline.outward(i) * easing.copysign(F64(goal) - sized.span())
+    points[i] += outline.outward(i) * easing.copysign(F64(goal) - sized.exact_size())
     sized = Outline.through(points)
   }
 
   sized
 }
 
-// The span at which an outline fills the board.
-pub fn largest_span(outline: Outline) -> F64 { outline.span() * largest_scale(outline) }
+// The size at which an outline fills the board.
+pub fn largest_exact_size(outline: Outline) -> F64 { outline.exact_size() * largest_scale(outline) }
 
 fn largest_scale(outline: Outline) -> F64 {
   (board_size - 2.0 * margin) / outline.square_around().1
 }
 
-// Keeps the shape, and gives it that span, or else the largest that fits on the board.
-pub fn resized(outline: Outline, span: F64) -> Outline { Outline.through(scaled(outline, span)) }
-
-fn scaled(outline: Outline, span: F64) -> List<Point> {
+// These aren't rounded yet.
+fn scaled_points(outline: Outline, exact_size: F64) -> List<Point> {
   (low, high) = outline.bounds()
   extent = high - low
-  scale = min(span / outline.span(), largest_scale(outline))
+  scale = min(exact_size / outline.exact_size(), largest_scale(outline))
   middle = low.toward(high, 0.5)
   new_middle = Point(fitted(middle.x, extent.x * scale), fitted(middle.y, extent.y * scale))
   outline.points.map(point => new_middle + (point - middle) * scale)

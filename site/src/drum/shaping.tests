@@ -21,11 +21,11 @@ test "a long tug leaves no long edges" {
   for i, point in pulled.points { expect point.distance_to(pulled.at(i + 1)) < 24.5 }
 }
 
-test "resizing keeps the shape, and keeps it on the board" {
+test "scaling keeps the shape, and keeps it on the board" {
   tile = rectangle(100, 100, 300, 200)
-  expect resized(tile, tile.span() / 2.0) == rectangle(175, 150, 150, 100)
-  expect resized(tile, tile.span() * 2.0) == rectangle(50, 50, 600, 400)
-  expect resized(tile, tile.span() * 9.0) == rectangle(50, 50, 900, 600)
+  expect scaled(tile, tile.exact_size() / 2.0) == rectangle(175, 150, 150, 100)
+  expect scaled(tile, tile.exact_size() * 2.0) == rectangle(50, 50, 600, 400)
+  expect scaled(tile, tile.exact_size() * 9.0) == rectangle(50, 50, 900, 600)
 }
 
 // Rounding moves a thin outline's size the most, and above all if its sides are long and level.
@@ -46,9 +46,12 @@ test "an outline takes exactly the size that's asked for, or else fills the boar
   (middle, extent) = first.square_around()
   for size in first.size() - 20..first.size() + 20 {
     sized = at_size(first, size)
-    scale = min(F64(size) / first.span(), 900.0 / extent)
-    expect sized.span().is_near(scale * first.span(), 1.0)
-    if F64(size) / first.span() <= 900.0 / extent { expect sized.span().is_near(F64(size), 0.5) }
+    scale = min(F64(size) / first.exact_size(), 900.0 / extent)
+    expect sized.exact_size().is_near(scale * first.exact_size(), 1.0)
+    if F64(size) / first.exact_size() <= 900.0 / extent {
+      expect sized.exact_size().is_near(F64(size), 0.5)
+    }
+
     if size == first.size() { continue }
 
     // The drum may have been moved, to keep it on the board.
@@ -64,12 +67,12 @@ test "a circle drawn by hand is closed, whether it stops short or runs on" {
     board_center + Point.at_angle(angle) * (300.0 + 6.0 * (angle * 7.3).sin())
   })
 
-  expect Drum.of(from_stroke(stroke)).outline.span().is_near(600.0, 6.0)
+  expect Drum.of(from_stroke(stroke)).outline.exact_size().is_near(600.0, 6.0)
 }
 
 test "a quick stroke of few points keeps its first and last corners" {
   corners = polygon([(100, 100), (500, 200), (900, 200), (900, 700), (500, 700), (100, 900)])
-  expect from_stroke(corners.points).span().is_near(corners.span(), 3.0)
+  expect from_stroke(corners.points).exact_size().is_near(corners.exact_size(), 3.0)
 }
 
 test "a figure of eight keeps its crossing" {
@@ -179,7 +182,7 @@ fn drawn(corners: [(Int, Int)]) -> Outline {
 test "a drawn triangle is a drum at every size, wherever its corners fall on the grid" {
   set_time_limit(120s)
   triangle = drawn([(520, 890), (180, 520), (640, 130)])
-  for span in 200..=520 { expect Drum.of(resized(triangle, F64(span))) succeeds }
+  for size in 200..=520 { expect Drum.of(scaled(triangle, F64(size))) succeeds }
 }
 
 test "a drawn star is a drum, though two of its tips are scraps" {

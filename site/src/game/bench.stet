@@ -26,6 +26,7 @@ pub type Gesture =
   | reshaping
 
 pub data Refused { outline: Outline, reason: Refusal }
+pub data SizeRange { smallest: Int, largest: Int }
 
 // A drum at rest, which is what Undo and Redo bring back. `original` is its outline as it was last
 // shaped by anything but Size. Size always scales that, since an outline's points are rounded, and
@@ -58,13 +59,20 @@ pub fn Bench.can_undo(self) -> Bool { @history.can_undo() }
 pub fn Bench.can_redo(self) -> Bool { @history.can_redo() }
 
 // The ends of Size's track. They hold still during a drag of it.
-pub fn Bench.size_range(self) -> (Int, Int) {
-  claim result.0 <= @drum.outline.size() <= result.1
+pub fn Bench.size_range(self) -> SizeRange {
+  claim result.smallest <= @drum.outline.size() <= result.largest
 
-  filling = shaping.largest_span(@settled.original).ceil().to_int_clamped()
-  smallest = min(usual_smallest, min(@settled.original.size(), @settled.drum.outline.size()))
+  // A drag can fill the board, and can come back to the drum as it was shaped.
+  filling = shaping.largest_exact_size(@settled.original).ceil().to_int_clamped()
+  largest = max(usual_largest, filling)
+  var smallest = min(usual_smallest, @settled.original.size())
+
+  // If a drag begins below that, the end stays where it began, and doesn't follow the drum up.
+  smallest = min(smallest, @settled.drum.outline.size())
+
+  // An arrow can go past an end, which then follows it.
   size = @drum.outline.size()
-  (min(smallest, size), max(max(usual_largest, filling), size))
+  SizeRange { smallest: min(smallest, size), largest: max(largest, size) }
 }
 
 spec fn Bench.is_at_rest(self) -> Bool { @is_idle() and @refused is none }

@@ -83,7 +83,7 @@ test "after any steps in any order, undoing everything gives the first drum" (st
       :draw(x, y) => bench.start_drawing(place(x, y))
       :move(x, y) => bench.move_to(place(x, y))
       :start_resizing => bench.start_resizing()
-      :resize(span) => bench.resize(span)
+      :resize(size) => bench.resize(size)
       :start_nudging => bench.start_nudging()
       :nudge(x, y) => bench.nudge(0, :palm, place(x, y))
       :finish => bench.finish()
@@ -113,15 +113,15 @@ type Deed = reshape | resize | be_refused | press | escape | undo_midway | redo_
 
 // Returns whether it should have made a new drum. Each `turn` gives another size.
 fn perform(edit bench: Bench, deed: Deed, turn: Int) -> Bool {
-  span = 200 + 4 * turn
+  size = 200 + 4 * turn
   if deed is :resize | :escape | :undo_midway | :redo_midway {
     bench.start_resizing()
-    bench.resize(span)
+    bench.resize(size)
   }
 
   if deed is :press { bench.start_tug(Point {}, :palm) }
   match deed {
-    :reshape => bench.reshape(Outline.circle(F64(span) / 2.0))
+    :reshape => bench.reshape(Outline.circle(F64(size) / 2.0))
     :be_refused => bench.reshape(bow_tie())
     :resize | :press => bench.finish()
     :escape => bench.cancel()
@@ -149,17 +149,17 @@ test "undo and redo walk along a plain list of the drums that were made" (deeds:
   }
 }
 
-fn slide(edit bench: Bench, span: Int) {
+fn slide(edit bench: Bench, size: Int) {
   bench.start_resizing()
-  bench.resize(span)
+  bench.resize(size)
   bench.finish()
 }
 
 // Each point is within half a unit of where it would be if the first outline were scaled exactly.
-fn has_shape_of(outline: Outline, first: Outline, span: Int) -> Bool {
+fn has_shape_of(outline: Outline, first: Outline, size: Int) -> Bool {
   (middle, first_middle) = (outline.square_around().0, first.square_around().0)
   for i, point in first.points {
-    exact = middle + (point - first_middle) * (F64(span) / first.span())
+    exact = middle + (point - first_middle) * (F64(size) / first.exact_size())
     if outline.at(i).distance_to(exact) > 0.5 { return false }
   }
 
@@ -206,13 +206,13 @@ test "however Size is moved, a drum has the shape that one drag gives it" (
 ) {
   set_time_limit(120s)
   first = Outline.around_center(angle => 120.0 + 20.0 * (F64(lobes % 6) * angle + 1.0).sin())
-  var bench = Bench(round_drum()), span = 250
+  var bench = Bench(round_drum()), size = 250
   bench.reshape(first)
   for (change, kind) in moves {
-    span += Int(change) % 6
-    slide(edit bench, span)
+    size += Int(change) % 6
+    slide(edit bench, size)
     pause(edit bench, kind)
-    expect has_shape_of(bench.drum.outline, first, span)
+    expect has_shape_of(bench.drum.outline, first, size)
   }
 
   var once = Bench(Drum.of(first))

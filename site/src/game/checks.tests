@@ -3,7 +3,7 @@ import ../drum/shaping
 import ./mysteries { round_drum }
 import ./puzzle { Puzzle }
 
-fn round(size: Int) -> Drum { Drum.of(shaping.resized(round_drum().outline, F64(size))) }
+fn round(size: Int) -> Drum { Drum.of(shaping.scaled(round_drum().outline, F64(size))) }
 fn five(verdict: Verdict) -> List<Verdict> { List.filled(5, verdict) }
 
 test "checks are counted up to the first that's all in tune, and later ones only answer" {

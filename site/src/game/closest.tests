@@ -4,7 +4,7 @@ import ../drum/shaping { Touch }
 import ./bench { Bench }
 import ./mysteries { round_drum }
 
-fn round(size: Int) -> Drum { Drum.of(shaping.resized(round_drum().outline, F64(size))) }
+fn round(size: Int) -> Drum { Drum.of(shaping.scaled(round_drum().outline, F64(size))) }
 
 test "a drum is as far off as its worst listed tone, high or low" {
   egg = Puzzle.from_shelf(:egg).target

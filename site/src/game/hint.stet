@@ -16,12 +16,12 @@ const shortlist_size = 8
 // A tone rises by this many cents times the share by which its mode's stiffness rises.
 const cents_per_stiffness = 865.6
 
-pub type Hint = tug(held: Int, touch: Touch, to: Point) | resize(span: F64)
+pub type Hint = tug(held: Int, touch: Touch, to: Point) | scale(exact_size: F64)
 
 pub fn Hint.applied_to(self, outline: Outline) -> Outline {
   match self {
     :tug(held, touch, to) => shaping.tugged(outline, held, touch, to - outline.at(held))
-    :resize(span) => shaping.resized(outline, span)
+    :scale(exact_size) => shaping.scaled(outline, exact_size)
   }
 }
 
@@ -81,7 +81,7 @@ fn candidates(drum: Drum, target: Target) -> List<Hint> {
   guesses.sort_with((a, b) => a.gain > b.gain)
   guesses.truncate(shortlist_size)
   mean_gap = gaps.sum() / F64(gaps.size)
-  guesses.map(guess => guess.hint) + [Hint.resize(outline.span() * pitch.ratio(mean_gap))]
+  guesses.map(guess => guess.hint) + [Hint.scale(outline.exact_size() * pitch.ratio(mean_gap))]
 }
 
 // Supposes that each tone moves in proportion to the tug, and finds the best length for it.

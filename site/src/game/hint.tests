@@ -33,7 +33,8 @@ test "the last two can be won from a rough sketch" {
 
 test "a drum of the right shape and the wrong size is told its size" {
   target = Target.of(Drum.of(Outline.circle(200.0)), 3, 10)
-  expect suggest(round_drum(), target) is some(:resize(span)) and span.is_near(400.0, 2.0)
+  expect suggest(round_drum(), target) is some(:scale(exact_size))
+    and exact_size.is_near(400.0, 2.0)
 }
 
 test "there's no hint for a drum that's exactly right" {

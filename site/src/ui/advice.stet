@@ -46,10 +46,10 @@ pub view AdviceWords(advice: Advice) {
   <span>
     match advice.hint {
       some(:tug(_, touch, _)) => "With the {touch.name}, drag the rim along the arrow. "
-      some(:resize(span))
-        if span
-          > advice.outline.span() => "Your tones are high on the whole, so make the drum larger. "
-      some(:resize(_)) => "Your tones are low on the whole, so make the drum smaller. "
+      some(:scale(exact_size))
+        if exact_size
+          > advice.outline.exact_size() => "Your tones are high on the whole, so make the drum larger. "
+      some(:scale(_)) => "Your tones are low on the whole, so make the drum smaller. "
       none => "No single tug seems to help from here. Read the clue again, and try drawing a fresh outline."
     }
     if advice.hint is some(hint) {

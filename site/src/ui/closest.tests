@@ -17,9 +17,7 @@ fn size_after(tab: BrowserTab, button: Str) -> Text {
   tab.value("Size")
 }
 
-fn round_code(size: Int) -> Text {
-  code.encode(shaping.resized(round_drum().outline, F64(size)))
-}
+fn round_code(size: Int) -> Text { code.encode(shaping.scaled(round_drum().outline, F64(size))) }
 
 test "Closest brings back the closest drum, as one step to undo" {
   set_time_limit(120s)

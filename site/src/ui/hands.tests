@@ -22,7 +22,7 @@ pub fn open_by_ear(address: Str = "/") -> BrowserTab {
 
 // The address of a gift that's the round drum at another size.
 pub fn round_gift(size: Int) -> Text {
-  "/?drum={code.encode(shaping.resized(round_drum().outline, F64(size)))}"
+  "/?drum={code.encode(shaping.scaled(round_drum().outline, F64(size)))}"
 }
 
 pub fn move_to(tab: BrowserTab, x: Int, y: Int) { tab.point_at(css("#board"), F64(x), F64(y)) }

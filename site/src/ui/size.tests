@@ -66,7 +66,7 @@ test "listening and checking between the presses leave the drum round" {
     tab.click("Check my drum")
   }
 
-  expect rim(tab) == shaping.resized(round_drum().outline, 400.0) and is_round(tab, 200.0)
+  expect rim(tab) == shaping.scaled(round_drum().outline, 400.0) and is_round(tab, 200.0)
   expect tab.texts(css(".count")) == ["20 checks"]
 }
 
@@ -90,7 +90,7 @@ test "Size keeps a lobe that was tugged between presses, and the round drum once
   tugged = rim(tab)
   expect tugged.at(0).x > 820.0
   press_on_size(tab, "right", times: 20)
-  expect rim(tab) == shaping.resized(tugged, tugged.span().round() + 20.0)
+  expect rim(tab) == shaping.scaled(tugged, tugged.exact_size().round() + 20.0)
 
   undo(tab, times: 21)
   press_on_size(tab, "right", times: 20)
@@ -120,7 +120,7 @@ test "after any other change, Size scales the drum that's on the board" {
 
   changed = rim(tab)
   press_on_size(tab, "left", times: 3)
-  expect rim(tab) == shaping.resized(changed, changed.span().round() - 3.0)
+  expect rim(tab) == shaping.scaled(changed, changed.exact_size().round() - 3.0)
   press_on_size(tab, "right", times: 3)
   expect rim(tab) == changed
 }
@@ -208,7 +208,7 @@ fn odd_drums() -> List<Outline> {
   ]
 }
 
-fn true_size(tab: BrowserTab) -> Int { rim(tab).span().round().to_int_clamped() }
+fn true_size(tab: BrowserTab) -> Int { rim(tab).exact_size().round().to_int_clamped() }
 
 test "Size shows any drum's true size, an arrow moves it by one, and End fills the board" {
   set_time_limit(240s)

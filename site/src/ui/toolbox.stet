@@ -1,6 +1,7 @@
 // The tools beside the board, and the slider under it.
 import icons { Icon }
 import ../drum/shaping { Touch }
+import ../game/bench { SizeRange }
 import ../game/mysteries { round_drum }
 import ./closest
 import ./grips
@@ -68,15 +69,15 @@ view Bump(width: F64) {
 }
 
 // The arrows may go past the ends of the track, which then grows.
-fn size_after(key: Str, size: Int, smallest: Int, largest: Int) -> Int? {
-  page = (largest - smallest) / 10
+fn size_after(key: Str, size: Int, range: SizeRange) -> Int? {
+  page = (range.largest - range.smallest) / 10
   match key {
     "ArrowLeft" | "ArrowDown" => size - 1
     "ArrowRight" | "ArrowUp" => size + 1
-    "PageDown" => max(size - page, smallest)
+    "PageDown" => max(size - page, range.smallest)
     "PageUp" => size + page
-    "Home" => smallest
-    "End" => largest
+    "Home" => range.smallest
+    "End" => range.largest
     else => none
   }
 }
@@ -95,7 +96,7 @@ pub view SizeSlider() {
 
   // Left to itself, a slider would report each repeat of a key as a finished change.
   fn press_key(event: KeyEvent) {
-    size = size_after(event.key, session.drum.outline.size(), @range.0, @range.1) else return
+    size = size_after(event.key, session.drum.outline.size(), @range) else return
     event.prevent_default()
     if held_key.press(event, it => it.start_resizing()) {
       session.change_bench(it => it.resize(size))
@@ -107,8 +108,8 @@ pub view SizeSlider() {
     // A slider that's let go where it began sends no change, so the pointer's events end it too.
     <input
       type="range"
-      min={@range.0}
-      max={@range.1}
+      min={@range.smallest}
+      max={@range.largest}
       value={session.drum.outline.size()}
       on.input={slide(value)}
       on.change={grips.let_go(:slider)}
