@@ -12,11 +12,12 @@ import ./ui/mystery_card { MysteryCard, Shelf }
 import ./ui/player
 import ./ui/saving  // Nothing calls this. Its tasks start with the page.
 import ./ui/session
+import ./ui/size_slider { SizeSlider }
 import ./ui/speaker { Speaker, WebAudioSpeaker }
 import ./ui/tips { Tips }
 import ./ui/together { TogetherStrip }
 import ./ui/tones { Tones }
-import ./ui/toolbox { SizeSlider, Toolbox }
+import ./ui/toolbox { Toolbox }
 import ./ui/unveiling { Unveiling }
 import ./ui/winning
 

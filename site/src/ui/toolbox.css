@@ -27,9 +27,6 @@ button :global(svg) { width: 1.35rem; height: 1.35rem }
 
 .bump { fill: none; stroke: currentColor; stroke-width: 2; stroke-linecap: round }
 
-.size { flex: 1 1 11rem; display: flex; align-items: center; gap: 0.9rem; margin: 0 0.5rem }
-.size input { flex: 1; margin: 0; accent-color: var(--ember) }
-
 @media (width < 58rem), (width < 64rem) and (height < 30rem) {
   .toolbox { flex-flow: row wrap; gap: 0.25rem }
   [role="group"] { flex: auto; grid-auto-flow: column }

@@ -79,51 +79,3 @@ test "two rooms with a thin waist are refused, with red dots in one of them" {
   // A room has 11 knots by 15, and four more where the pen has rounded off its doorway.
   expect dots.size == 11 * 15 + 4
 }
-
-test "half the size is an octave higher, and each step can be undone and redone" {
-  tab = open_page()
-  tab.type("Size", "300")
-  expect extent(tab) == [350, 350, 650, 650]
-  expect tab.texts(css(".yours"))[0] is "438 Hz" | "439 Hz" | "440 Hz"
-
-  tab.click("Reset")
-  expect tab.value("Size") == "600" and tab.is_disabled("Redo")
-  tab.click("Undo")
-  expect tab.value("Size") == "300"
-  tab.click("Undo")
-  expect tab.value("Size") == "600" and tab.is_disabled("Undo")
-  tab.click("Redo")
-  expect tab.value("Size") == "300"
-}
-
-test "the slider comes back to the largest size that fits" {
-  tab = open_page()
-  drag(tab, [(800, 500), (950, 500)])
-  drag(tab, [(200, 500), (50, 500)])
-  largest = tab.value("Size")
-  tab.type("Size", "900")
-  expect tab.value("Size") == largest and extent(tab) == [50, 200, 950, 800]
-}
-
-test "Escape takes back a drag of the slider, and the rest of that drag does nothing" {
-  set_time_limit(120s)
-  tab = open_page()
-  width = tab.bounding_box("Size").width
-  tab.point_at("Size", 0.3 * width, 8.0)
-  tab.pointer_down()
-  expect extent(tab) != [200, 200, 800, 800]
-  tab.press("escape")
-  tab.point_at("Size", 0.2 * width, 8.0)
-  tab.pointer_up()
-  expect extent(tab) == [200, 200, 800, 800] and tab.is_disabled("Undo")
-  expect tab.value("Size") == "600"
-}
-
-test "a touch on the slider that turns into a scroll leaves the drum as it was" {
-  set_time_limit(120s)
-  tab = open_page()
-  tab.finger_down("Size", 40.0, 8.0)
-  expect extent(tab) != [200, 200, 800, 800]
-  tab.cancel_touch()
-  expect extent(tab) == [200, 200, 800, 800] and tab.is_disabled("Undo")
-}

@@ -1,12 +1,10 @@
-// The Size slider.
 import test_tabs { BrowserTab, css }
 import ../drum/code
 import ../drum/outline { Outline, board_center }
-import ../drum/point { Point }
 import ../drum/shapes { polygon, rectangle }
 import ../drum/shaping
 import ../game/mysteries { Mystery, round_drum }
-import ./hands { cents_off, drag, hold_key, open_by_ear, open_page, point_at_size, rim }
+import ./hands { cents_off, drag, extent, hold_key, open_by_ear, open_page, point_at_size, rim }
 
 with test_tabs
 
@@ -39,6 +37,54 @@ fn tones(tab: BrowserTab) -> Text { tab.texts(css(".yours")).join(", ") }
 
 fn is_round(tab: BrowserTab, radius: F64) -> Bool {
   rim(tab).points.all(point => point.distance_to(board_center).is_near(radius, 0.5))
+}
+
+test "half the size is an octave higher, and each step can be undone and redone" {
+  tab = open_page()
+  tab.type("Size", "300")
+  expect extent(tab) == [350, 350, 650, 650]
+  expect tab.texts(css(".yours"))[0] is "438 Hz" | "439 Hz" | "440 Hz"
+
+  tab.click("Reset")
+  expect tab.value("Size") == "600" and tab.is_disabled("Redo")
+  tab.click("Undo")
+  expect tab.value("Size") == "300"
+  tab.click("Undo")
+  expect tab.value("Size") == "600" and tab.is_disabled("Undo")
+  tab.click("Redo")
+  expect tab.value("Size") == "300"
+}
+
+test "the slider comes back to the largest size that fits" {
+  tab = open_page()
+  drag(tab, [(800, 500), (950, 500)])
+  drag(tab, [(200, 500), (50, 500)])
+  largest = tab.value("Size")
+  tab.type("Size", "900")
+  expect tab.value("Size") == largest and extent(tab) == [50, 200, 950, 800]
+}
+
+test "Escape takes back a drag of the slider, and the rest of that drag does nothing" {
+  set_time_limit(120s)
+  tab = open_page()
+  width = tab.bounding_box("Size").width
+  tab.point_at("Size", 0.3 * width, 8.0)
+  tab.pointer_down()
+  expect extent(tab) != [200, 200, 800, 800]
+  tab.press("escape")
+  tab.point_at("Size", 0.2 * width, 8.0)
+  tab.pointer_up()
+  expect extent(tab) == [200, 200, 800, 800] and tab.is_disabled("Undo")
+  expect tab.value("Size") == "600"
+}
+
+test "a touch on the slider that turns into a scroll leaves the drum as it was" {
+  set_time_limit(120s)
+  tab = open_page()
+  tab.finger_down("Size", 40.0, 8.0)
+  expect extent(tab) != [200, 200, 800, 800]
+  tab.cancel_touch()
+  expect extent(tab) == [200, 200, 800, 800] and tab.is_disabled("Undo")
 }
 
 test "200 presses of Left leave the drum round, and each is a step to undo" {
