@@ -28,6 +28,8 @@ main {
 .bench > .row { align-items: center }
 .listening { grid-area: listening; display: grid; gap: 0.75rem }
 
+/* All of a phone's layout is in the next two blocks, even for the parts that have their own sheets. */
+
 /* A phone has one column. The largest are only known by their height, when they're on their side. */
 @media (width < 58rem), (width < 64rem) and (height < 30rem) {
   .studio { max-width: 38rem; padding-inline: 0.75rem }
@@ -37,6 +39,19 @@ main {
   .listening { display: contents }
   .listening > :global(.mystery) { grid-area: mystery }
   .listening > :global(.tones) { grid-area: tones }
+
+  /* The tools share a row. */
+  main :global(.toolbox) { flex-flow: row wrap; gap: 0.25rem }
+  main :global(.toolbox [role="group"]) { flex: auto; grid-auto-flow: column }
+  main :global(.toolbox button) { width: auto; min-width: 2rem; font-size: 0.66rem }
+
+  /* The list of tones is out of sight with the board, so the bench has gauges and Together too. */
+  .bench > :global(.gauge-strip), .bench > :global(.together-strip) { display: grid }
+
+  /* The list then needs no Together of its own, and each gauge takes that room. */
+  .listening :global(.tones li) { --words-width: 15rem }
+  .listening :global(.tones .together) { display: none }
+  .listening :global(.tones .gauge) { grid-column-end: -1 }
 }
 
 /* On its side, the controls go beside the board, past a clear strip where a swipe scrolls the page. */

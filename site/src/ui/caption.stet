@@ -1,4 +1,4 @@
-// The line under the board, which says what to do or why an outline was refused.
+// The line that goes with the board, which says what to do or why an outline was refused.
 import ../drum/drum { Refusal }
 import ./advice { AdviceWords }
 import ./player

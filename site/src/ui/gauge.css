@@ -34,9 +34,6 @@
   .in-tune .bead { background: Highlight }
 }
 
+/* app.css shows this on a phone. */
 .gauge-strip { display: none; grid-template-columns: repeat(3, 1fr); gap: 0.3rem 1rem; padding-inline: 0.5rem }
 .numbered { display: grid; grid-template: "number gauge" / auto 1fr; gap: 0.5rem; font-size: 0.8rem }
-
-@media (width < 58rem), (width < 64rem) and (height < 30rem) {
-  .gauge-strip { display: grid }
-}

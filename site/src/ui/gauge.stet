@@ -18,7 +18,7 @@ pub view Gauge(reading: Reading) {
   </div>
 }
 
-// On a phone the list of tones is out of sight during a drag, so these stay above the board.
+// On a phone the list of tones is out of sight during a drag, so these stay in view with the board.
 pub view GaugeStrip() {
   <div class="gauge-strip" aria-hidden="true">
     for i, reading in session.readings key i {

@@ -1,9 +1,10 @@
-// The list of tones has to fit any window, whatever it lists.
+// The page has to fit any window: its list of tones, its tools, and the bench on a phone.
 import test_tabs { BoundingBox, BrowserTab, css }
 import ../drum/code
 import ../drum/outline { Outline }
 import ../drum/point { Point }
 import ../drum/shapes { rectangle }
+import ../game/mysteries { Mystery }
 import ../game/puzzle { Puzzle }
 import ./hands { open_by_ear, open_page, rim }
 
@@ -42,8 +43,8 @@ fn faults(tab: BrowserTab, width: Int) -> List<Text> {
   margin = if width < 928 { 12.0 } else { 24.0 }
   if list.x < margin or list.x + list.width > F64(width) - margin { found.push("a margin is lost") }
 
-  // A row has its picture, pitch, verdict, gauge, bead and button, and Together if that isn't under
-  // the board. A bead may lie on its gauge.
+  // A row has its picture, pitch, verdict, gauge, bead and button, and Together if that isn't on
+  // the bench. A bead may lie on its gauge.
   rows = tab.bounding_boxes(css(".tones :is(li, li > *, .bead)"))
   for boxes in rows.chunks(if width < 928 { 7 } else { 8 }) {
     (row, parts) = (boxes[0], boxes[1..])
@@ -109,6 +110,36 @@ fn fit_together(tab: BrowserTab, parts: Str, width: Int, height: Int) -> Bool {
   window = BoundingBox { x: 0.0, y: top, width: F64(width), height: F64(height) }
   boxes.all(box => is_within(box, window) and boxes.count(other => other.overlaps(box)) == 1)
     and not tab.overflows_horizontally(css("html, .bench button"))
+}
+
+test "on a phone, the page fits, and the gauges are in sight with the board" {
+  tab = open_page()
+  tab.resize(360, 740)
+  tab.click("Mystery VIII")
+  expect not tab.overflows_horizontally(css("html"))
+
+  (strip, board) = (tab.bounding_box(css(".gauge-strip")), tab.bounding_box(css("#board")))
+  expect strip.y < board.y and board.y + board.height - strip.y < 450.0
+  expect tab.count(css(".gauge-strip .bead")) == 6
+}
+
+test "on a phone, each mystery's tones end where its card does, at any size of drum" {
+  set_time_limit(180s)
+  tab = open_page()
+  for mystery in Mystery.all {
+    tab.click("Mystery {mystery.numeral}")
+    for size in ["600", "200"] {
+      tab.type("Size", size)
+      for width in [320, 360, 375, 390] {
+        tab.resize(width, 740)
+        expect not tab.overflows_horizontally(css("html"))
+
+        card = tab.bounding_box(css(".mystery"))
+        parts = tab.bounding_boxes(css(".tones, .tones *"))
+        expect parts.all(part => part.x + part.width <= card.x + card.width)
+      }
+    }
+  }
 }
 
 test "on a phone, every tone's Together is in reach while the gauges and the board are in view" {

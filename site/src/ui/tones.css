@@ -9,6 +9,7 @@ header button { margin-inline-start: auto }
 
 ol { --picture-width: 5.2rem; display: grid; gap: 0.3rem; margin: 0; padding: 0; list-style: none }
 
+/* app.css takes Together out of each row on a phone. */
 li {
   --tone: var(--ember);
   --words-width: 17rem;
@@ -81,10 +82,3 @@ li > :global(.together) { grid-area: together }
 }
 
 li.by-ear { grid-template: "mode answer wanted together" / auto 1fr auto auto; column-gap: 0.4rem }
-
-/* Together is under the board here. */
-@media (width < 58rem), (width < 64rem) and (height < 30rem) {
-  li { --words-width: 15rem }
-  li > :global(.together) { display: none }
-  li > :global(.gauge) { grid-column-end: -1 }
-}

@@ -1,3 +1,4 @@
+/* app.css lays these out in a row on a phone. */
 .toolbox { grid-area: tools; display: flex; flex-direction: column; gap: 0.5rem }
 
 [role="group"] {
@@ -26,9 +27,3 @@ button:enabled[aria-pressed="true"] { background: var(--ember); color: #2a1408 }
 button :global(svg) { width: 1.35rem; height: 1.35rem }
 
 .bump { fill: none; stroke: currentColor; stroke-width: 2; stroke-linecap: round }
-
-@media (width < 58rem), (width < 64rem) and (height < 30rem) {
-  .toolbox { flex-flow: row wrap; gap: 0.25rem }
-  [role="group"] { flex: auto; grid-auto-flow: column }
-  button { width: auto; min-width: 2rem; font-size: 0.66rem }
-}
