@@ -12,7 +12,9 @@ pub fn rectangle(left: Int, top: Int, width: Int, height: Int) -> Outline {
   polygon([(left, top), (left + width, top), (left + width, top + height), (left, top + height)])
 }
 
-pub fn bow_tie() -> Outline { polygon([(100, 300), (900, 700), (900, 300), (100, 700)]) }
+pub const figure_of_eight: List<(Int, Int)> = [(100, 300), (900, 700), (900, 300), (100, 700)]
+
+pub fn bow_tie() -> Outline { polygon(figure_of_eight) }
 
 // A large room and a small one, joined by a level passage between those two heights.
 pub fn two_rooms(top: Int, bottom: Int) -> Outline {

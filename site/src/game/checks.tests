@@ -1,13 +1,11 @@
 import ../drum/shapes { rectangle }
-import ../drum/shaping
-import ./mysteries { round_drum }
+import ./mysteries { round_drum, round_drum_at }
 import ./puzzle { Puzzle }
 
-fn round(size: Int) -> Drum { Drum.of(shaping.scaled(round_drum().outline, F64(size))) }
 fn five(verdict: Verdict) -> List<Verdict> { List.filled(5, verdict) }
 
 test "checks are counted up to the first that's all in tune, and later ones only answer" {
-  target = Puzzle.from_friend(round(500)).target
+  target = Puzzle.from_friend(round_drum_at(500)).target
   steps: List<(Int, Verdict, Int, Bool)> = [
     (600, :low, 1, false), (400, :high, 2, false), (510, :low, 3, false),
     (505, :in_tune, 4, true), (400, :high, 4, false), (500, :in_tune, 4, false),
@@ -15,7 +13,7 @@ test "checks are counted up to the first that's all in tune, and later ones only
 
   var checks = Checks()
   for (size, verdict, count, wins) in steps {
-    drum = round(size)
+    drum = round_drum_at(size)
     expect checks.answer(drum, target) is none
     expect checks.record(drum, target) == wins
     expect checks.answer(drum, target) == five(verdict) and checks.count == count

@@ -2,38 +2,36 @@ import ../drum/point { Point }
 import ../drum/shapes { rectangle }
 import ../drum/shaping { Touch }
 import ./bench { Bench }
-import ./mysteries { round_drum }
-
-fn round(size: Int) -> Drum { Drum.of(shaping.scaled(round_drum().outline, F64(size))) }
+import ./mysteries { round_drum_at }
 
 test "a drum is as far off as its worst listed tone, high or low" {
   egg = Puzzle.from_shelf(:egg).target
   for (size, cents) in [(600, 306), (680, 99), (400, 1001), (640, 194), (658, 147), (800, 379)] {
-    expect egg.distance_to(round(size)) == cents
+    expect egg.distance_to(round_drum_at(size)) == cents
   }
 
-  gift = Puzzle.from_friend(round(500)).target
-  expect [520, 500, 481].map(size => gift.distance_to(round(size))) == [67, 0, 67]
+  gift = Puzzle.from_friend(round_drum_at(500)).target
+  expect [520, 500, 481].map(size => gift.distance_to(round_drum_at(size))) == [67, 0, 67]
 }
 
 test "of two drums that are equally close, the earlier is kept" {
   (earlier, later) = each((520, 481), (481, 520))
-  gift = Puzzle.from_friend(round(500))
+  gift = Puzzle.from_friend(round_drum_at(500))
   var closest = ClosestDrums()
-  for size in [600, earlier, later, 400] { closest.offer(gift, round(size)) }
-  expect closest.get(gift) == round(earlier)
+  for size in [600, earlier, later, 400] { closest.offer(gift, round_drum_at(size)) }
+  expect closest.get(gift) == round_drum_at(earlier)
 }
 
 test "a drum that can't be read gives way to any other, and other puzzles keep theirs" {
   (egg, seed) = (Puzzle.from_shelf(:egg), Puzzle.from_shelf(:seed))
   var closest = ClosestDrums()
-  closest.offer(seed, round(500))
+  closest.offer(seed, round_drum_at(500))
   expect closest.get(egg) is none
 
   closest.codes["egg"] = "AAAA"
   expect closest.get(egg) is none
-  closest.offer(egg, round(200))
-  expect closest.get(egg) == round(200) and closest.get(seed) == round(500)
+  closest.offer(egg, round_drum_at(200))
+  expect closest.get(egg) == round_drum_at(200) and closest.get(seed) == round_drum_at(500)
 }
 
 // The model keeps every drum, and picks the first whose worst tone is the least far off.

@@ -1,3 +1,6 @@
+// The round drum at another size, for other files' tests.
+pub fn round_drum_at(size: Int) -> Drum { Drum.of(shaping.scaled(round_drum().outline, F64(size))) }
+
 test "no mystery is matched by the round drum, or by another mystery" {
   drums = Mystery.all.map(mystery => mystery.drum()) + [round_drum()]
   for mystery in Mystery.all {

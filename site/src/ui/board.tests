@@ -1,11 +1,11 @@
 import test_tabs { BrowserTab, css }
-import ./hands { drag, extent, hold, open_page }
+import ./hands { drag, extent, hold, open_page, round_extent }
 
 with test_tabs
 
 test "the rim follows a drag, and stops following when it's let go" {
   tab = open_page()
-  expect extent(tab) == [200, 200, 800, 800]
+  expect extent(tab) == round_extent
   drag(tab, [(800, 500), (900, 500)])
   hands.move_to(tab, 930, 500)
   expect extent(tab) == [200, 200, 900, 800]
@@ -15,7 +15,7 @@ test "a drag that starts away from the rim changes nothing" {
   tab = open_page()
   drag(tab, [(500, 500), (900, 500)])
   drag(tab, [(60, 60), (300, 300)])
-  expect extent(tab) == [200, 200, 800, 800]
+  expect extent(tab) == round_extent
 }
 
 test "pushing the rim through the far side is refused" {
@@ -23,7 +23,7 @@ test "pushing the rim through the far side is refused" {
   drag(tab, [(800, 500), (100, 500)])
   expect tab.has_text(css(".caption"), "more than one patch of skin")
   expect tab.count(css(".refused")) == 1
-  expect extent(tab) == [200, 200, 800, 800]
+  expect extent(tab) == round_extent
 
   drag(tab, [(800, 500), (850, 500)])
   expect tab.count(css(".refused")) == 0
@@ -47,7 +47,7 @@ test "a second finger is ignored, and an interrupted touch is taken back" {
   expect extent(tab) == [200, 200, 900, 800]
 
   tab.cancel_touch()
-  expect extent(tab) == [200, 200, 800, 800]
+  expect extent(tab) == round_extent
 }
 
 test "Escape takes back a drag, and the rest of that drag does nothing" {
@@ -56,7 +56,7 @@ test "Escape takes back a drag, and the rest of that drag does nothing" {
   tab.press("escape")
   hands.move_to(tab, 930, 500)
   tab.pointer_up()
-  expect extent(tab) == [200, 200, 800, 800] and tab.is_disabled("Undo")
+  expect extent(tab) == round_extent and tab.is_disabled("Undo")
 }
 
 test "the keys can pull the rim, walk along it, push it, undo and redo" {

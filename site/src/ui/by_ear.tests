@@ -1,6 +1,9 @@
 import random
 import test_tabs { BoundingBox, BrowserTab, css, role }
-import ./hands { drag, extent, hold, match_the_egg, open_by_ear, open_page, round_gift }
+import ./hands {
+  drag, extent, hold, match_the_egg, open_by_ear, open_page, round_extent, round_gift,
+}
+import ./saves { ear_drums_save }
 
 with test_tabs
 
@@ -55,11 +58,11 @@ test "switching takes back a gesture, and the rest of that drag does nothing" {
     tab.press_in("By ear", "space")
     hands.move_to(tab, 930, 500)
     tab.pointer_up()
-    expect extent(tab) == [200, 200, 800, 800] and tab.is_disabled("Undo")
+    expect extent(tab) == round_extent and tab.is_disabled("Undo")
   }
 
   tab.click("By ear")
-  expect extent(tab) == [200, 200, 800, 800]
+  expect extent(tab) == round_extent
 }
 
 // The model is one width of drum for each mystery and each way of playing.
@@ -108,11 +111,11 @@ test "work by ear that couldn't be saved is kept, and is saved once there's room
 test "a drum by ear that can't be read is shown as the round one, and stays saved" {
   set_time_limit(120s)
   tab = open_by_ear()
-  tab.store(:local, "progress-by-ear", `{"drums":{"egg":"from-a-later-version"}}`)
+  tab.store(:local, "progress-by-ear", ear_drums_save([("egg", "from-a-later-version")]))
   tab.reload()
   tab.click("By ear")
   tab.click("By ear")
-  expect extent(tab) == [200, 200, 800, 800]
+  expect extent(tab) == round_extent
   expect (tab.stored(:local, "progress-by-ear") else "").contains("from-a-later-version")
 }
 

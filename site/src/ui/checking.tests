@@ -1,6 +1,8 @@
 // The page's checks by ear.
 import test_tabs { BrowserTab, css, role }
+import ../drum/shapes { figure_of_eight }
 import ./hands { hold, match_the_egg, open_by_ear, open_page, round_gift }
+import ./saves { ear_checks_save }
 
 with test_tabs
 
@@ -109,9 +111,9 @@ test "checks from two tabs add up, for just their own puzzle" {
 
 test "a tab that has missed another's checks adds to them, and can't undo its win" {
   set_time_limit(120s)
-  (saved, expected) = each((`"count":7`, "8 checks"), (`"count":7,"is_won":true`, "7 checks"))
+  (is_won, expected) = each((false, "8 checks"), (true, "7 checks"))
   tab = open_by_ear()
-  tab.store(:local, "progress-by-ear", `{"checks":{"egg":{` + saved + "}}}", is_heard: false)
+  tab.store(:local, "progress-by-ear", ear_checks_save("egg", 7, is_won), is_heard: false)
   tab.click(button)
   expect count(tab) == expected and answer(tab) == "High, High, High"
 }
@@ -120,7 +122,7 @@ test "there's no check during a gesture, and one after a refusal judges the last
   set_time_limit(120s)
   tab = open_by_ear()
   tab.click("Draw")
-  hold(tab, [(100, 300), (900, 700), (900, 300), (100, 700)])
+  hold(tab, figure_of_eight)
   expect tab.is_disabled(button)
   tab.pointer_up()
   expect tab.has_text(css(".caption"), "Refused")

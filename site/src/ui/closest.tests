@@ -1,10 +1,9 @@
 // The page's Closest button.
 import random
 import test_tabs { BrowserTab, css, role }
-import ../drum/code
-import ../drum/shaping
-import ../game/mysteries { round_drum }
-import ./hands { cents_off, hold, open_by_ear, open_page, point_at_size, round_gift }
+import ../game/mysteries { round_drum_at }
+import ./hands { cents_off, hold, open_by_ear, open_page, point_at_size, round_code, round_gift }
+import ./saves { closest_save, load_save }
 
 with test_tabs
 
@@ -16,8 +15,6 @@ fn size_after(tab: BrowserTab, button: Str) -> Text {
   tab.click(button)
   tab.value("Size")
 }
-
-fn round_code(size: Int) -> Text { code.encode(shaping.scaled(round_drum().outline, F64(size))) }
 
 test "Closest brings back the closest drum, as one step to undo" {
   set_time_limit(120s)
@@ -131,10 +128,8 @@ test "in a save from before there was a closest drum, the saved drum is the clos
   set_time_limit(120s)
   (saved, worse) = each((680, 600), (400, 300))
   tab = open_page()
-  progress = `{"solved":[],"drums":{"egg":"DRUM"},"latest":"egg"}`
-  tab.store(:local, "progress", progress.replace("DRUM", round_code(saved)), is_heard: false)
   tab.store(:local, "closest", none, is_heard: false)
-  tab.reload()
+  load_save(tab, :egg, round_drum_at(saved).outline)
   expect tab.value("Size") == "{saved}" and tab.is_disabled("Closest")
   if worse == 600 { tab.click("Reset") } else { set_sizes(tab, [worse]) }
   expect size_after(tab, "Closest") == "{saved}"
@@ -184,7 +179,7 @@ test "a drum that was made by ear isn't the closest in ordinary play" {
 
 test "if the closest drum can't be read, it starts again from the drum on the board" {
   set_time_limit(120s)
-  (damaged, is_heard) = each((`{"codes":{"egg":"AAAA"}}`, true), ("not a save", false))
+  (damaged, is_heard) = each((closest_save([("egg", "AAAA")]), true), ("not a save", false))
   tab = open_page()
   set_sizes(tab, [680, 400])
   tab.store(:local, "closest", damaged, is_heard: is_heard)
@@ -197,7 +192,7 @@ test "if the closest drum can't be read, it starts again from the drum on the bo
 test "a tab that has missed another's closer drum doesn't save over it" {
   set_time_limit(120s)
   tab = open_page()
-  missed = `{"codes":{"egg":"DRUM"}}`.replace("DRUM", round_code(680))
+  missed = closest_save([("egg", round_code(680))])
   tab.store(:local, "closest", missed, is_heard: false)
   set_sizes(tab, [640])
   expect tab.stored(:local, "closest") == missed and size_after(tab, "Closest") == "680"

@@ -1,7 +1,8 @@
 import test_tabs { BrowserTab, css }
 import ../drum/outline { Outline }
 import ../drum/shapes { flower, hotel, rectangle }
-import ./hands { drag, extent, open_page, round_gift }
+import ./hands { drag, extent, open_page, round_extent, round_gift }
+import ./saves { ordinary_save }
 
 with test_tabs
 
@@ -18,7 +19,7 @@ test "a friend who opens the link gets the drum's tones, and sees it once they'v
 
   friend = open_page("/?{query}", browser: "friend")
   expect friend.texts(css(".wanted")) == tones
-  expect extent(friend) == [200, 200, 800, 800] and friend.count(css(".portrait")) == 0
+  expect extent(friend) == round_extent and friend.count(css(".portrait")) == 0
 
   // The friend looks at the shelf, comes back, and makes the same dent on another side.
   friend.click("Mystery I")
@@ -56,9 +57,8 @@ test "a friend's drum of many rooms has its lowest tone listed" {
 // Saves the work as it was saved when a gift was known by its pitches.
 fn open_with_old_work(hidden: Outline, name: Str) -> BrowserTab {
   tab = open_page()
-  saved = `{"solved":["NAME"],"drums":{"NAME":"DRUM"},"latest":"NAME"}`
   drum = code.encode(rectangle(100, 200, 600, 400))
-  tab.store(:local, "progress", saved.replace("NAME", name).replace("DRUM", drum))
+  tab.store(:local, "progress", ordinary_save([(name, drum)], latest: name, solved: name))
   tab.visit("/?drum={code.encode(hidden)}")
   tab
 }
@@ -86,7 +86,7 @@ test "by ear, old work on a gift is left alone, and a challenge gives the drum o
   tab = open_with_old_work(flower(12), "gift 8010 8757 8757 8809 8809 8809")
   expect not tab.is_checked("By ear") and extent(tab) == [100, 200, 700, 600]
   tab.click("By ear")
-  expect extent(tab) == [200, 200, 800, 800] and tab.texts(css(".mystery h2")) == ["The gift"]
+  expect extent(tab) == round_extent and tab.texts(css(".mystery h2")) == ["The gift"]
 
   tab.type("Size", "500")
   tab.click("Challenge a friend")

@@ -1,5 +1,5 @@
 import test_tabs { BrowserTab, css }
-import ./hands { extent, open_page }
+import ./hands { extent, open_page, round_extent }
 
 with test_tabs
 
@@ -36,12 +36,12 @@ test "any drag that's interrupted leaves no trace, and the next one works" {
         tab.finger_up()
       }
 
-      expect extent(tab) == [200, 200, 800, 800] and tab.is_disabled("Undo")
+      expect extent(tab) == round_extent and tab.is_disabled("Undo")
 
       tab.finger_down(css(target), path[0].0, path[0].1)
       follow(tab, target, path[1..])
       tab.finger_up()
-      expect extent(tab) != [200, 200, 800, 800]
+      expect extent(tab) != round_extent
       tab.click("Undo")
     }
   }

@@ -3,8 +3,7 @@ import test_tabs { BrowserTab, css, open_blank_tab }
 import ../drum/code
 import ../drum/outline { Outline }
 import ../drum/point { Point }
-import ../drum/shaping
-import ../game/mysteries { round_drum }
+import ../game/mysteries { round_drum_at }
 
 // The skin is painted at every frame, which is slow without a GPU, so these tabs have few frames.
 pub fn open_page(address: Str = "/", browser: Str = "tab") -> BrowserTab {
@@ -20,10 +19,10 @@ pub fn open_by_ear(address: Str = "/") -> BrowserTab {
   tab
 }
 
-// The address of a gift that's the round drum at another size.
-pub fn round_gift(size: Int) -> Text {
-  "/?drum={code.encode(shaping.scaled(round_drum().outline, F64(size)))}"
-}
+pub fn round_code(size: Int) -> Text { code.encode(round_drum_at(size).outline) }
+
+// The address of a gift that's the round drum at that size.
+pub fn round_gift(size: Int) -> Text { "/?drum={round_code(size)}" }
 
 pub fn move_to(tab: BrowserTab, x: Int, y: Int) { tab.point_at(css("#board"), F64(x), F64(y)) }
 
@@ -68,6 +67,9 @@ pub fn rim(tab: BrowserTab, within: Str = ".board") -> Outline {
 }
 
 fn number_in(text: Str) -> F64 { text.to_float() else panic("it's a number") }
+
+// The extent of the round drum that each puzzle starts with.
+pub const round_extent: List<Int> = [200, 200, 800, 800]
 
 // The left, top, right and bottom of the drum that's drawn, to the nearest ten.
 pub fn extent(tab: BrowserTab, within: Str = ".board") -> List<Int> {

@@ -7,6 +7,7 @@ import ../drum/shapes { rectangle }
 import ../game/mysteries { Mystery }
 import ../game/puzzle { Puzzle }
 import ./hands { open_by_ear, open_page, rim }
+import ./saves { ordinary_save }
 
 with test_tabs
 
@@ -83,8 +84,7 @@ test "from 320 pixels up, every part of every tone is whole, however far out of 
   ]
 
   tab = open_page("/?drum={gift}")
-  drums = puzzles.map(puzzle => "\"{puzzle.name}\":\"{yours}\"").join(",")
-  tab.store(:local, "progress", `{"solved":[],"latest":"","drums":{` + drums + "}}")
+  tab.store(:local, "progress", ordinary_save(puzzles.map(puzzle => (puzzle.name, yours))))
 
   var misfits = List<Text>()
   for puzzle in puzzles {

@@ -1,6 +1,7 @@
 import random
 import test_tabs { css, role }
-import ./hands { drag, extent, hold, match_the_egg, open_page }
+import ./hands { drag, extent, hold, match_the_egg, open_page, round_extent }
+import ./saves { ordinary_save }
 
 with test_tabs
 
@@ -20,9 +21,9 @@ test "each mystery keeps its own drum, even after a reload" {
 
 test "a damaged save gives the round drum" {
   tab = open_page()
-  tab.store(:local, "progress", `{"solved":[],"drums":{"egg":"AAAA"},"latest":"kettle"}`)
+  tab.store(:local, "progress", ordinary_save([("egg", "AAAA")], latest: "kettle"))
   tab.reload()
-  expect tab.texts(css(".mystery h2")) == ["Mystery I"] and extent(tab) == [200, 200, 800, 800]
+  expect tab.texts(css(".mystery h2")) == ["Mystery I"] and extent(tab) == round_extent
 }
 
 test "two tabs that are played at once keep each other's work" {
@@ -57,7 +58,7 @@ test "a tab that was left open doesn't save over what another has made of the sa
 test "a saved drum that can't be read isn't written over just by opening the page" {
   set_time_limit(120s)
   tab = open_page()
-  tab.store(:local, "progress", `{"solved":[],"drums":{"egg":"from-a-later-version"},"latest":""}`)
+  tab.store(:local, "progress", ordinary_save([("egg", "from-a-later-version")]))
   tab.reload()
   tab.click("Mystery II")
   tab.click("Mystery I")
@@ -95,7 +96,7 @@ test "another tab's change can be undone, and it closes a dialog about the old d
   expect first.count(role(:dialog)) == 1
   second.click("Reset")
   second.close()
-  expect first.count(role(:dialog)) == 0 and extent(first) == [200, 200, 800, 800]
+  expect first.count(role(:dialog)) == 0 and extent(first) == round_extent
   first.click("Undo")
   first.reload()
   expect extent(first) == [150, 200, 840, 770]

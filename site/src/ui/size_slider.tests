@@ -1,10 +1,12 @@
 import test_tabs { BrowserTab, css }
-import ../drum/code
 import ../drum/outline { Outline, board_center }
 import ../drum/shapes { polygon, rectangle }
 import ../drum/shaping
-import ../game/mysteries { Mystery, round_drum }
-import ./hands { cents_off, drag, extent, hold_key, open_by_ear, open_page, point_at_size, rim }
+import ../game/mysteries { Mystery, round_drum, round_drum_at }
+import ./hands {
+  cents_off, drag, extent, hold_key, open_by_ear, open_page, point_at_size, rim, round_extent,
+}
+import ./saves { open_save }
 
 with test_tabs
 
@@ -23,14 +25,6 @@ fn drag_size(tab: BrowserTab, from: Int, to: Int) {
 
 fn undo(tab: BrowserTab, times: Int = 1) {
   for _ in 0..times { tab.press("ctrl+z") }
-}
-
-fn open_save(mystery: Mystery, outline: Outline) -> BrowserTab {
-  tab = open_page()
-  progress = `{"solved":[],"drums":{"NAME":"DRUM"},"latest":"NAME"}`.replace("NAME", mystery.name)
-  tab.store(:local, "progress", progress.replace("DRUM", code.encode(outline)), is_heard: false)
-  tab.reload()
-  tab
 }
 
 fn tones(tab: BrowserTab) -> Text { tab.texts(css(".yours")).join(", ") }
@@ -70,11 +64,11 @@ test "Escape takes back a drag of the slider, and the rest of that drag does not
   width = tab.bounding_box("Size").width
   tab.point_at("Size", 0.3 * width, 8.0)
   tab.pointer_down()
-  expect extent(tab) != [200, 200, 800, 800]
+  expect extent(tab) != round_extent
   tab.press("escape")
   tab.point_at("Size", 0.2 * width, 8.0)
   tab.pointer_up()
-  expect extent(tab) == [200, 200, 800, 800] and tab.is_disabled("Undo")
+  expect extent(tab) == round_extent and tab.is_disabled("Undo")
   expect tab.value("Size") == "600"
 }
 
@@ -82,9 +76,9 @@ test "a touch on the slider that turns into a scroll leaves the drum as it was" 
   set_time_limit(120s)
   tab = open_page()
   tab.finger_down("Size", 40.0, 8.0)
-  expect extent(tab) != [200, 200, 800, 800]
+  expect extent(tab) != round_extent
   tab.cancel_touch()
-  expect extent(tab) == [200, 200, 800, 800] and tab.is_disabled("Undo")
+  expect extent(tab) == round_extent and tab.is_disabled("Undo")
 }
 
 test "200 presses of Left leave the drum round, and each is a step to undo" {
@@ -112,7 +106,7 @@ test "listening and checking between the presses leave the drum round" {
     tab.click("Check my drum")
   }
 
-  expect rim(tab) == shaping.scaled(round_drum().outline, 400.0) and is_round(tab, 200.0)
+  expect rim(tab) == round_drum_at(400).outline and is_round(tab, 200.0)
   expect tab.texts(css(".count")) == ["20 checks"]
 }
 

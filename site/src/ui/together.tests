@@ -1,9 +1,8 @@
 import test_tabs { BrowserTab, css, wait }
-import ../drum/code
 import ../drum/pitch
-import ../game/mysteries { round_drum }
+import ../drum/shapes { figure_of_eight }
 import ../game/voice { Note }
-import ./hands { drag, hold, hold_key, match_the_egg, open_by_ear, open_page }
+import ./hands { drag, hold, hold_key, match_the_egg, open_by_ear, open_page, round_gift }
 import ./speaker { Speaker }
 
 // `breaks` counts the times that a held pair has been cut off.
@@ -104,7 +103,7 @@ test "a refusal leaves the last good drum sounding" {
   tab = open_page()
   tab.click("Together 1")
   tab.click("Draw")
-  drag(tab, [(100, 300), (900, 700), (900, 300), (100, 700)])
+  drag(tab, figure_of_eight)
   expect tab.has_text(css(".caption"), "Refused")
   expect Speaker.heard == "220.0 and 195.5" and Speaker.breaks == 0
 }
@@ -158,7 +157,7 @@ test "a pair that's chosen or changed while muted is heard only on unmuting" {
 
 test "equal pitches are held as one tone" {
   set_time_limit(120s)
-  tab = open_page("/?drum={code.encode(round_drum().outline)}")
+  tab = open_page(round_gift(600))
   tab.click("Keep shaping")
   tab.click("Together 1")
   expect Speaker.heard == "220.0"
@@ -181,7 +180,7 @@ test "by ear, a pair outlasts a refusal and a check, and ends at the check that 
   tab = open_by_ear()
   tab.click("Together 1")
   tab.click("Draw")
-  drag(tab, [(100, 300), (900, 700), (900, 300), (100, 700)])
+  drag(tab, figure_of_eight)
   tab.click("Check my drum")
   expect tab.texts(css(".tones .answer")) == ["High", "High", "High"]
   expect Speaker.heard == "220.0 and 195.5"

@@ -1,5 +1,6 @@
 import test_tabs { css }
-import ./hands { drag, extent, hold, open_page }
+import ../drum/shapes { figure_of_eight }
+import ./hands { drag, extent, hold, open_page, round_extent }
 
 with test_tabs
 
@@ -32,11 +33,11 @@ test "a drawn outline is closed and becomes the drum, which can then be tugged" 
 test "a figure of eight and a dot are refused, and the pen stays in hand" {
   tab = open_page()
   tab.click("Draw")
-  drag(tab, [(100, 300), (900, 700), (900, 300), (100, 700)])
+  drag(tab, figure_of_eight)
   expect tab.has_text(css(".caption"), "more than one patch of skin")
   drag(tab, [(500, 500)])
   expect tab.has_text(css(".caption"), "too little skin")
-  expect extent(tab) == [200, 200, 800, 800] and tab.is_disabled("Undo")
+  expect extent(tab) == round_extent and tab.is_disabled("Undo")
 }
 
 test "a drawing whose rim is too long is refused, and leaves nothing to undo" {
@@ -45,7 +46,7 @@ test "a drawing whose rim is too long is refused, and leaves nothing to undo" {
   zigzag = List.filled_by(14, i => (100 + 60 * i, if i % 2 == 0 { 100 } else { 850 }))
   drag(tab, zigzag + [(940, 940), (60, 940), (60, 100)])
   expect tab.texts(css(".caption")) == ["Refused: there isn't enough clay for a rim that long."]
-  expect extent(tab) == [200, 200, 800, 800] and tab.value("Size") == "600"
+  expect extent(tab) == round_extent and tab.value("Size") == "600"
   expect tab.is_disabled("Undo")
 }
 
@@ -70,7 +71,7 @@ test "two rooms with a thin waist are refused, with red dots in one of them" {
     (600, 700), (600, 520), (400, 520), (400, 700), (100, 700), (100, 300),
   ])
   expect tab.has_text(css(".caption"), "the red dots are a separate patch")
-  expect extent(tab) == [200, 200, 800, 800]
+  expect extent(tab) == round_extent
 
   (board, dots) = (tab.bounding_box(css("#board")), tab.bounding_boxes(css(".cut-off")))
   on_left = dots.count(dot => dot.x < board.x + board.width / 2.0)

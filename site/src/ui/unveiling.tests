@@ -1,8 +1,8 @@
 import test_tabs { css, role }
-import ../drum/code
 import ../drum/shaping
 import ../game/mysteries { Mystery }
-import ./hands { drag, extent, hold, match_the_egg, open_page }
+import ./hands { drag, extent, hold, match_the_egg, open_page, round_extent }
+import ./saves { load_save }
 
 with test_tabs
 
@@ -17,7 +17,7 @@ test "a different shape with the same tones wins, and only then is the mystery s
 
   tab.click("Next mystery")
   expect tab.count(role(:dialog)) == 0 and tab.texts(css(".mystery h2")) == ["Mystery II"]
-  expect extent(tab) == [200, 200, 800, 800]
+  expect extent(tab) == round_extent
   expect tab.is_visible("Mystery I, matched") and tab.count(css(".portrait")) == 1
 }
 
@@ -54,10 +54,7 @@ test "a mystery isn't won while any one of its tones is out" {
   tab = open_page()
   for tone, (mystery, held, length) in near_misses {
     hidden = mystery.outline()
-    drum = code.encode(shaping.tugged(hidden, held, :finger, hidden.outward(held) * length))
-    saved = `{"solved":[],"drums":{"NAME":"DRUM"},"latest":"NAME"}`
-    tab.store(:local, "progress", saved.replace("NAME", mystery.name).replace("DRUM", drum))
-    tab.reload()
+    load_save(tab, mystery, shaping.tugged(hidden, held, :finger, hidden.outward(held) * length))
     expect tab.texts(css(".tones li:not(.in-tune) small")) == ["{tone + 1}"]
     expect tab.count(role(:dialog)) == 0 and tab.count(css(".board .glazed")) == 0
   }
