@@ -1,8 +1,5 @@
-import random
 import test_tabs { BoundingBox, BrowserTab, css, role }
-import ./hands {
-  drag, extent, hold, match_the_egg, open_by_ear, open_page, round_extent, round_gift,
-}
+import ./hands { extent, hold, match_the_egg, open_by_ear, open_page, round_extent, round_gift }
 import ./saves { ear_drums_save }
 
 with test_tabs
@@ -63,33 +60,6 @@ test "switching takes back a gesture, and the rest of that drag does nothing" {
 
   tab.click("By ear")
   expect extent(tab) == round_extent
-}
-
-// The model is one width of drum for each mystery and each way of playing.
-test "tabs that switch at random never change the drum of the other way" {
-  set_time_limit(240s)
-  tabs = [open_page(), open_by_ear()]
-  var rng = random.new(3), showing = [0, 1], right_edges = [800, 800, 800, 800]
-  for _ in 0..24 {
-    turn = rng.below(2)
-    tab = tabs[turn]
-    match rng.below(7) {
-      0 => tab.reload()
-      1 => tab.click(["Mystery I", "Mystery II"][1 - showing[turn] / 2])
-      2 | 3 => tab.click("By ear")
-      else => {
-        edit edge = right_edges[showing[turn]]
-        drag(tab, [(edge, 500), (edge + 10, 500)])
-        edge += 10
-      }
-    }
-
-    mystery = if tab.texts(css(".mystery h2")) == ["Mystery I"] { 0 } else { 1 }
-    showing[turn] = 2 * mystery + if tab.is_checked("By ear") { 1 } else { 0 }
-    for i, each_tab in tabs { expect extent(each_tab)[2] == right_edges[showing[i]] }
-  }
-
-  expect right_edges.all(edge => edge > 800)
 }
 
 test "work by ear that couldn't be saved is kept, and is saved once there's room" {

@@ -1,6 +1,6 @@
 import random
-import test_tabs { css, role }
-import ./hands { drag, extent, hold, match_the_egg, open_page, round_extent }
+import test_tabs { BrowserTab, css, role }
+import ./hands { drag, extent, hold, match_the_egg, open_by_ear, open_page, round_extent }
 import ./saves { ordinary_save }
 
 with test_tabs
@@ -65,27 +65,51 @@ test "a saved drum that can't be read isn't written over just by opening the pag
   expect (tab.stored(:local, "progress") else "").contains("from-a-later-version")
 }
 
-// The model is one width of drum for each mystery, whichever tab it was last changed in.
-test "tabs that take turns at random always work on each mystery's latest drum" {
-  set_time_limit(240s)
-  tabs = [open_page(), open_page()]
-  var rng = random.new(1), showing = [0, 0], right_edges = [800, 800]
+// The mystery that a tab is on, counted from 0, and whether it's played by ear.
+fn drum_shown(tab: BrowserTab) -> (Int, Bool) {
+  (if tab.texts(css(".mystery h2")) == ["Mystery I"] { 0 } else { 1 }, tab.is_checked("By ear"))
+}
+
+type Turn = reload | change_mystery | switch_way | tug
+
+// Takes 24 turns that are drawn from `choices`. The model, which it returns, is the right edge of
+// each drum that has been tugged, whichever tab that was in.
+fn take_turns(tabs: [BrowserTab], seed: u64, choices: [Turn]) -> Map<(Int, Bool), Int> {
+  var rng = random.new(seed), right_edges = Map<(Int, Bool), Int>()
+  var showing = tabs.map(tab => drum_shown(tab))
   for _ in 0..24 {
-    turn = rng.below(2)
-    tab = tabs[turn]
-    match rng.below(5) {
-      0 => tab.reload()
-      1 => tab.click(["Mystery I", "Mystery II"][1 - showing[turn]])
-      else => {
-        edit edge = right_edges[showing[turn]]
+    player = rng.below(tabs.size)
+    tab = tabs[player]
+    match choices[rng.below(choices.size)] {
+      :reload => tab.reload()
+      :change_mystery => tab.click(["Mystery I", "Mystery II"][1 - showing[player].0])
+      :switch_way => tab.click("By ear")
+      :tug => {
+        edit edge = right_edges.get_or_insert(showing[player], 800)
         drag(tab, [(edge, 500), (edge + 10, 500)])
         edge += 10
       }
     }
 
-    showing[turn] = if tab.texts(css(".mystery h2")) == ["Mystery I"] { 0 } else { 1 }
-    for i, each_tab in tabs { expect extent(each_tab)[2] == right_edges[showing[i]] }
+    showing[player] = drum_shown(tab)
+    for i, each_tab in tabs {
+      expect extent(each_tab)[2] == (right_edges.get(showing[i]) else 800)
+    }
   }
+
+  right_edges
+}
+
+test "tabs that take turns at random always work on each mystery's latest drum" {
+  set_time_limit(240s)
+  tugged = take_turns([open_page(), open_page()], 1, [:reload, :change_mystery, :tug, :tug, :tug])
+  expect tugged.keys().sorted() == [(0, false), (1, false)]
+}
+
+test "tabs that switch at random never change the drum of the other way" {
+  set_time_limit(240s)
+  choices: List<Turn> = [:reload, :change_mystery, :switch_way, :switch_way, :tug, :tug, :tug]
+  expect take_turns([open_page(), open_by_ear()], 3, choices).size == 4
 }
 
 test "another tab's change can be undone, and it closes a dialog about the old drum's match" {
