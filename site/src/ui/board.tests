@@ -84,7 +84,6 @@ fn press_keys(tab: BrowserTab, presses: [(Str, Int)]) {
 }
 
 test "a loop can be drawn with the keys alone" {
-  set_time_limit(120s)
   tab = open_page()
   tab.press_in("Draw", "enter")
   tab.focus("The rim")
@@ -116,7 +115,9 @@ const figures: List<List<(Int, Int)>> = [
 ]
 
 test "the keys get the same drum or refusal as the mouse, through the same corners" {
+  // It walks to each corner by dozens of presses.
   set_time_limit(180s)
+
   corners = figures[each(0..3)]
   (by_mouse, by_keys) = (open_page(), open_page(browser: "keys"))
   by_mouse.click("Draw")
@@ -128,7 +129,6 @@ test "the keys get the same drum or refusal as the mouse, through the same corne
 }
 
 test "a drawing that the keys began can be taken back, or finished with the mouse" {
-  set_time_limit(120s)
   tab = open_page()
   tab.press_in("Draw", "enter")
   tab.focus("The rim")

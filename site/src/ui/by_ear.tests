@@ -5,7 +5,6 @@ import ./saves { ear_drums_save }
 with test_tabs
 
 test "each way of playing has its own drum, and an ordinary match lifts no cloth by ear" {
-  set_time_limit(120s)
   tab = open_page(round_gift(500))
   tab.type("Size", "500")
   tab.click("Keep shaping")
@@ -23,7 +22,6 @@ test "each way of playing has its own drum, and an ordinary match lifts no cloth
 }
 
 test "by ear, the shelf shows no ordinary match, and letting go wins nothing" {
-  set_time_limit(120s)
   tab = open_page()
   match_the_egg(tab)
   tab.click("Keep shaping")
@@ -35,7 +33,6 @@ test "by ear, the shelf shows no ordinary match, and letting go wins nothing" {
 }
 
 test "the switch is off at first, is remembered, and doesn't flip another open tab" {
-  set_time_limit(120s)
   first = open_page()
   expect not first.is_checked("By ear")
   first.press_in("By ear", "space")
@@ -48,7 +45,6 @@ test "the switch is off at first, is remembered, and doesn't flip another open t
 }
 
 test "switching takes back a gesture, and the rest of that drag does nothing" {
-  set_time_limit(120s)
   tab = open_page()
   for _ in 0..2 {
     hold(tab, [(800, 500), (900, 500)])
@@ -63,7 +59,6 @@ test "switching takes back a gesture, and the rest of that drag does nothing" {
 }
 
 test "work by ear that couldn't be saved is kept, and is saved once there's room" {
-  set_time_limit(120s)
   tab = open_by_ear()
   tab.set_storage_full(true)
   tab.type("Size", "500")
@@ -79,7 +74,6 @@ test "work by ear that couldn't be saved is kept, and is saved once there's room
 }
 
 test "a drum by ear that can't be read is shown as the round one, and stays saved" {
-  set_time_limit(120s)
   tab = open_by_ear()
   tab.store(:local, "progress-by-ear", ear_drums_save([("egg", "from-a-later-version")]))
   tab.reload()
@@ -90,7 +84,6 @@ test "a drum by ear that can't be read is shown as the round one, and stays save
 }
 
 test "by ear there are no numbers, gauges, verdicts or hints, though a hint was showing" {
-  set_time_limit(120s)
   tab = open_page()
   tab.click("Mystery VIII")
   tab.click("Hint")
@@ -107,7 +100,6 @@ test "by ear there are no numbers, gauges, verdicts or hints, though a hint was 
 }
 
 test "the page says that sound is needed just while it's muted and played by ear" {
-  set_time_limit(120s)
   tab = open_page()
   for (control, is_said) in [("Mute", false), ("By ear", true), ("Mute", false)] {
     tab.click(control)
@@ -126,7 +118,9 @@ fn appearance(tab: BrowserTab) -> (List<Text>, List<Int>, List<BoundingBox>) {
 }
 
 test "by ear, a drum that's in tune looks and reads the same as one that isn't" {
+  // It measures every part of two pages, eight times.
   set_time_limit(180s)
+
   tabs = [open_by_ear(round_gift(500)), open_page(round_gift(400))]
   for tab in tabs { tab.type("Size", "500") }
   expect appearance(tabs[0]) == appearance(tabs[1])
@@ -142,7 +136,9 @@ test "by ear, a drum that's in tune looks and reads the same as one that isn't" 
 }
 
 test "by ear, a move that comes closer looks and reads the same as one that goes further off" {
+  // It measures every part of two pages, three times.
   set_time_limit(180s)
+
   tabs = [open_by_ear(round_gift(450)), open_page(round_gift(700))]
   for size in ["450", "700", "500"] {
     for tab in tabs { tab.type("Size", size) }

@@ -23,7 +23,6 @@ fn check_at(tab: BrowserTab, size: Str) -> Text {
 }
 
 test "an answer shows just for the drum last checked, and nothing lowers the count" {
-  set_time_limit(120s)
   tab = open_by_ear()
   expect count(tab) == "0 checks" and answer(tab) == ""
   tab.click(button)
@@ -46,7 +45,6 @@ test "an answer shows just for the drum last checked, and nothing lowers the cou
 }
 
 test "the first check that's all in tune wins, and its count is final" {
-  set_time_limit(180s)
   tab = open_by_ear(round_gift(500))
   tab.click(button)
   expect answer(tab) == five("Low")
@@ -76,7 +74,6 @@ test "the first check that's all in tune wins, and its count is final" {
 }
 
 test "an ordinary match puts no ear on the shelf, and a win by ear does in both ways" {
-  set_time_limit(180s)
   tab = open_page()
   match_the_egg(tab)
   expect tab.is_visible("It was the Egg") and not tab.screen().contains("Matched by ear")
@@ -97,7 +94,6 @@ test "an ordinary match puts no ear on the shelf, and a win by ear does in both 
 }
 
 test "checks from two tabs add up, for just their own puzzle" {
-  set_time_limit(120s)
   first = open_by_ear()
   second = open_page()
   first.click(button)
@@ -110,7 +106,6 @@ test "checks from two tabs add up, for just their own puzzle" {
 }
 
 test "a tab that has missed another's checks adds to them, and can't undo its win" {
-  set_time_limit(120s)
   (is_won, expected) = each((false, "8 checks"), (true, "7 checks"))
   tab = open_by_ear()
   tab.store(:local, "progress-by-ear", ear_checks_save("egg", 7, is_won), is_heard: false)
@@ -119,7 +114,6 @@ test "a tab that has missed another's checks adds to them, and can't undo its wi
 }
 
 test "there's no check during a gesture, and one after a refusal judges the last good drum" {
-  set_time_limit(120s)
   tab = open_by_ear()
   tab.click("Draw")
   hold(tab, figure_of_eight)
@@ -137,7 +131,6 @@ test "there's no check during a gesture, and one after a refusal judges the last
 }
 
 test "a check from the keyboard is read out, and keeps its place for the keys" {
-  set_time_limit(120s)
   tab = open_by_ear()
   tab.type("Size", "680")
   tab.press("tab")
@@ -150,7 +143,6 @@ test "a check from the keyboard is read out, and keeps its place for the keys" {
 }
 
 test "a mystery can be won by ear if nothing can be saved" {
-  set_time_limit(120s)
   tab = open_by_ear(round_gift(500))
   tab.set_storage_full(true)
   expect check_at(tab, "400") == five("High") and check_at(tab, "500") == five("In tune")
@@ -158,7 +150,6 @@ test "a mystery can be won by ear if nothing can be saved" {
 }
 
 test "a gift that the round drum matches is only won by a check, which another tab sees quietly" {
-  set_time_limit(120s)
   first = open_by_ear()
   first.visit(round_gift(600))
   second = open_page(round_gift(600))

@@ -17,7 +17,6 @@ fn size_after(tab: BrowserTab, button: Str) -> Text {
 }
 
 test "Closest brings back the closest drum, as one step to undo" {
-  set_time_limit(120s)
   tab = open_page()
   expect tab.is_disabled("Closest")
   set_sizes(tab, [680])
@@ -29,7 +28,6 @@ test "Closest brings back the closest drum, as one step to undo" {
 }
 
 test "the worst tone decides, and not how many are in tune" {
-  set_time_limit(120s)
   tab = open_page()
   set_sizes(tab, [640])
   expect tab.count(css(".tones li.in-tune")) == 1
@@ -49,7 +47,6 @@ fn slide_through(tab: BrowserTab, sizes: [Int]) {
 }
 
 test "a drum that's only passed through, or is taken back, doesn't count" {
-  set_time_limit(120s)
   tab = open_page()
   slide_through(tab, [640, 680, 740, 800])
   tab.pointer_up()
@@ -62,7 +59,6 @@ test "a drum that's only passed through, or is taken back, doesn't count" {
 }
 
 test "there's no Closest during a tug or a drawing, and a refused outline doesn't count" {
-  set_time_limit(120s)
   tab = open_page()
   set_sizes(tab, [400])
   hold(tab, [(700, 500), (650, 500)])
@@ -79,7 +75,6 @@ test "there's no Closest during a tug or a drawing, and a refused outline doesn'
 }
 
 test "the closest drum outlasts Undo, a change of puzzle and a reload, and is saved when it's back" {
-  set_time_limit(120s)
   tab = open_page()
   set_sizes(tab, [680])
   tab.click("Undo")
@@ -94,7 +89,6 @@ test "the closest drum outlasts Undo, a change of puzzle and a reload, and is sa
 }
 
 test "a drum that's just as close has no Closest, and doesn't replace the earlier one" {
-  set_time_limit(120s)
   tab = open_page(round_gift(500))
   set_sizes(tab, [520])
   tab.click("Reset")
@@ -105,7 +99,6 @@ test "a drum that's just as close has no Closest, and doesn't replace the earlie
 }
 
 test "a drum that matched comes back with its glaze, and no second unveiling" {
-  set_time_limit(120s)
   tab = open_page(round_gift(500))
   set_sizes(tab, [505])
   tab.click("Keep shaping")
@@ -116,7 +109,6 @@ test "a drum that matched comes back with its glaze, and no second unveiling" {
 }
 
 test "a closer drum from another tab counts too" {
-  set_time_limit(120s)
   tabs = [open_page(), open_page()]
   set_sizes(tabs[0], [680, 400])
   set_sizes(tabs[1], [640])
@@ -125,7 +117,6 @@ test "a closer drum from another tab counts too" {
 }
 
 test "in a save from before there was a closest drum, the saved drum is the closest so far" {
-  set_time_limit(120s)
   (saved, worse) = each((680, 600), (400, 300))
   tab = open_page()
   tab.store(:local, "closest", none, is_heard: false)
@@ -136,7 +127,6 @@ test "in a save from before there was a closest drum, the saved drum is the clos
 }
 
 test "Closest works from the keyboard, and keeps its place for the keys" {
-  set_time_limit(120s)
   tab = open_page()
   set_sizes(tab, [680, 400])
   tab.focus("Reset")
@@ -148,7 +138,6 @@ test "Closest works from the keyboard, and keeps its place for the keys" {
 }
 
 test "by ear, Closest is unavailable until the win, and then drums from before it count" {
-  set_time_limit(180s)
   tab = open_page(round_gift(500))
   set_sizes(tab, [500])
   tab.click("Keep shaping")
@@ -168,7 +157,6 @@ test "by ear, Closest is unavailable until the win, and then drums from before i
 }
 
 test "a drum that was made by ear isn't the closest in ordinary play" {
-  set_time_limit(120s)
   tab = open_by_ear()
   set_sizes(tab, [680])
   tab.click("By ear")
@@ -178,7 +166,6 @@ test "a drum that was made by ear isn't the closest in ordinary play" {
 }
 
 test "if the closest drum can't be read, it starts again from the drum on the board" {
-  set_time_limit(120s)
   (damaged, is_heard) = each((closest_save([("egg", "AAAA")]), true), ("not a save", false))
   tab = open_page()
   set_sizes(tab, [680, 400])
@@ -190,7 +177,6 @@ test "if the closest drum can't be read, it starts again from the drum on the bo
 }
 
 test "a tab that has missed another's closer drum doesn't save over it" {
-  set_time_limit(120s)
   tab = open_page()
   missed = closest_save([("egg", round_code(680))])
   tab.store(:local, "closest", missed, is_heard: false)
@@ -199,7 +185,6 @@ test "a tab that has missed another's closer drum doesn't save over it" {
 }
 
 test "a closest drum that couldn't be saved still comes back, and is saved once there's room" {
-  set_time_limit(120s)
   tab = open_page()
   tab.set_storage_full(true)
   set_sizes(tab, [680, 400])
@@ -212,7 +197,6 @@ test "a closest drum that couldn't be saved still comes back, and is saved once 
 }
 
 test "by ear, a closest drum that couldn't be saved is saved once there's room" {
-  set_time_limit(120s)
   tab = open_by_ear(round_gift(500))
   tab.set_storage_full(true)
   set_sizes(tab, [498])
@@ -237,7 +221,6 @@ test "ordinary work that there was no room for is saved with the next work by ea
 }
 
 test "only ordinary play says that a closest drum couldn't be saved" {
-  set_time_limit(120s)
   is_by_ear = each(false, true)
   tab = if is_by_ear { open_by_ear() } else { open_page() }
   tab.set_storage_full(true)
@@ -258,7 +241,9 @@ fn seen_in(tab: BrowserTab) -> Seen {
 
 // The model is each mystery's first drum with the least cents, as the page drew and listed it.
 test "tabs that take turns at random always bring back each mystery's closest drum" {
+  // Two tabs work out the tones at each of 30 turns.
   set_time_limit(240s)
+
   tabs = [open_page(), open_page()]
   var rng = random.new(2), best = Map<Text, Seen>(), presses = 0
   best["Mystery I"] = seen_in(tabs[0])

@@ -7,7 +7,6 @@ import ./saves { ordinary_save }
 with test_tabs
 
 test "a friend who opens the link gets the drum's tones, and sees it once they've matched them" {
-  set_time_limit(120s)
   giver = open_page()
   giver.click("Mystery V")
   drag(giver, [(800, 500), (600, 500)])
@@ -64,7 +63,6 @@ fn open_with_old_work(hidden: Outline, name: Str) -> BrowserTab {
 }
 
 test "work on a gift is kept, though its sixth tone has since been corrected by a cent" {
-  set_time_limit(120s)
   tab = open_with_old_work(flower(12), "gift 8010 8757 8757 8809 8809 8810")
   expect extent(tab) == [100, 200, 700, 600]
 
@@ -73,7 +71,6 @@ test "work on a gift is kept, though its sixth tone has since been corrected by 
 }
 
 test "a gift that was matched under its old name stays matched, and new work on it is kept" {
-  set_time_limit(120s)
   tab = open_with_old_work(flower(12), "gift 8010 8757 8757 8809 8809 8809")
   drag(tab, [(700, 600), (800, 600)])
   tab.reload()
@@ -82,7 +79,6 @@ test "a gift that was matched under its old name stays matched, and new work on 
 }
 
 test "by ear, old work on a gift is left alone, and a challenge gives the drum on the board" {
-  set_time_limit(120s)
   tab = open_with_old_work(flower(12), "gift 8010 8757 8757 8809 8809 8809")
   expect not tab.is_checked("By ear") and extent(tab) == [100, 200, 700, 600]
   tab.click("By ear")

@@ -20,7 +20,9 @@ fn follow(tab: BrowserTab, target: Str, path: [(F64, F64)]) {
 }
 
 test "any drag that's interrupted leaves no trace, and the next one works" {
+  // It makes 18 drags.
   set_time_limit(180s)
+
   tab = open_page()
   for kind in Drag.all {
     (target, path) = path_of(kind)

@@ -24,7 +24,9 @@ fn saved(tab: BrowserTab) -> List<Text?> {
 }
 
 test "a held key saves nothing on the way, and is one step, or none if it's taken back" {
+  // Each key is held four times, and the rim is read back at each step.
   set_time_limit(240s)
+
   (control, key) = shaping_keys[each(0..shaping_keys.size)]
   tab = open_page()
   drag(tab, [(800, 500), (780, 500)])
@@ -63,7 +65,6 @@ test "a held key saves nothing on the way, and is one step, or none if it's take
 }
 
 test "a held key only wins once it's let go" {
-  set_time_limit(120s)
   (control, key, times) = each(("Size", "right", 5), ("The rim", "up", 3))
   tab = open_page(round_gift(610))
   tab.focus(control)
@@ -74,7 +75,6 @@ test "a held key only wins once it's let go" {
 }
 
 test "presses that overlap are separate steps, and letting go of the first doesn't end the second" {
-  set_time_limit(120s)
   tab = open_page()
   tab.focus("Size")
   hold_key(tab, "right", 5)
@@ -89,7 +89,6 @@ test "presses that overlap are separate steps, and letting go of the first doesn
 }
 
 test "a key whose hold was taken back has no part in a tug that follows" {
-  set_time_limit(120s)
   tab = open_page()
   tab.focus("The rim")
   hold_key(tab, "up", 2)

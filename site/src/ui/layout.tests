@@ -71,7 +71,9 @@ fn faults(tab: BrowserTab, width: Int) -> List<Text> {
 }
 
 test "from 320 pixels up, every part of every tone is whole, however far out of tune it is" {
+  // It lays out four puzzles at 26 widths.
   set_time_limit(360s)
+
   (yours, gift) = each((shrillest(), deepest()), (deepest(), shrillest()))
 
   // These have lists of each length, from three tones to six.
@@ -124,7 +126,9 @@ test "on a phone, the page fits, and the gauges are in sight with the board" {
 }
 
 test "on a phone, each mystery's tones end where its card does, at any size of drum" {
+  // It lays out the page 64 times.
   set_time_limit(180s)
+
   tab = open_page()
   for mystery in Mystery.all {
     tab.click("Mystery {mystery.numeral}")
@@ -143,7 +147,6 @@ test "on a phone, each mystery's tones end where its card does, at any size of d
 }
 
 test "on a phone, every tone's Together is in reach while the gauges and the board are in view" {
-  set_time_limit(120s)
   tab = open_page()
   tab.click("Mystery VIII")
   for (width, height) in [(320, 640), (375, 740)] {
@@ -158,7 +161,6 @@ test "on a phone, every tone's Together is in reach while the gauges and the boa
 }
 
 test "from 320 pixels up, every tool's name fits its button, and on a phone they share one row" {
-  set_time_limit(120s)
   tab = open_page()
   for width in widths() {
     tab.resize(width, 740)
@@ -168,7 +170,6 @@ test "from 320 pixels up, every tool's name fits its button, and on a phone they
 }
 
 test "on a phone, Together, Check and the answer are all in view with the board" {
-  set_time_limit(120s)
   (width, height) = each((320, 640), (375, 740))
   tab = open_by_ear()
   tab.resize(width, height)
@@ -185,7 +186,9 @@ test "on a phone, Together, Check and the answer are all in view with the board"
 }
 
 test "from 320 pixels up, nothing by ear is cut short or lies on anything else" {
+  // It lays out two puzzles at 26 widths.
   set_time_limit(240s)
+
   tab = open_by_ear()
   tab.click("Mute")
   tab.type("Size", "680")
@@ -227,7 +230,6 @@ fn open_the_twins(is_by_ear: Bool) -> BrowserTab {
 }
 
 test "on a phone that's on its side, all of the bench is in view, and a swipe beside it scrolls" {
-  set_time_limit(180s)
   is_by_ear = each(false, true)
   tab = open_the_twins(is_by_ear)
   first = rim(tab)
@@ -255,7 +257,9 @@ fn has_strip(tab: BrowserTab, width: Int) -> Bool {
 }
 
 test "in any short, wide window, the bench fits, with a board to work on and a strip to swipe" {
+  // It lays out the page in 40 windows.
   set_time_limit(360s)
+
   is_by_ear = each(false, true)
   tab = open_the_twins(is_by_ear)
   var misfits = List<Text>()

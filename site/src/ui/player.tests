@@ -72,7 +72,6 @@ test "undoing, redoing and taking back a drag each ring the drum that's then lis
 }
 
 test "Closest rings the drum that it brings back" {
-  set_time_limit(120s)
   tab = open_page()
   tab.type("Size", "680")
   tab.type("Size", "400")
@@ -121,7 +120,6 @@ test "after a match, Hear both strikes the player's drum and then the mystery" {
 }
 
 test "a change in one tab doesn't ring in another, until that one is played" {
-  set_time_limit(120s)
   (first, second) = (open_page(), open_page())
   drag(first, [(800, 500), (900, 500)])
   expect second.texts(css(".yours")) == first.texts(css(".yours")) and strikes().size == 1
@@ -130,7 +128,6 @@ test "a change in one tab doesn't ring in another, until that one is played" {
 }
 
 test "the keys can strike the skin at any spot, as a tap does" {
-  set_time_limit(120s)
   tab = open_page()
   tab.focus("The rim")
   tab.press("space")
@@ -142,7 +139,6 @@ test "the keys can strike the skin at any spot, as a tap does" {
 }
 
 test "every way of listening is there by ear" {
-  set_time_limit(120s)
   tab = hands.open_by_ear()
   for control in [
     "Hear the mystery",

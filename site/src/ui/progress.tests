@@ -27,7 +27,6 @@ test "a damaged save gives the round drum" {
 }
 
 test "two tabs that are played at once keep each other's work" {
-  set_time_limit(120s)
   (first, second) = (open_page(), open_page())
   second.click("Mystery II")
   hold(second, [(800, 500), (900, 500)])
@@ -46,7 +45,6 @@ test "a mystery can still be won if nothing can be saved" {
 }
 
 test "a tab that was left open doesn't save over what another has made of the same mystery" {
-  set_time_limit(120s)
   (left_open, other) = (open_page(), open_page())
   drag(other, [(800, 500), (900, 500)])
   other.close()
@@ -56,7 +54,6 @@ test "a tab that was left open doesn't save over what another has made of the sa
 }
 
 test "a saved drum that can't be read isn't written over just by opening the page" {
-  set_time_limit(120s)
   tab = open_page()
   tab.store(:local, "progress", ordinary_save([("egg", "from-a-later-version")]))
   tab.reload()
@@ -101,19 +98,22 @@ fn take_turns(tabs: [BrowserTab], seed: u64, choices: [Turn]) -> Map<(Int, Bool)
 }
 
 test "tabs that take turns at random always work on each mystery's latest drum" {
+  // Two tabs work out the tones at each of 24 turns.
   set_time_limit(240s)
+
   tugged = take_turns([open_page(), open_page()], 1, [:reload, :change_mystery, :tug, :tug, :tug])
   expect tugged.keys().sorted() == [(0, false), (1, false)]
 }
 
 test "tabs that switch at random never change the drum of the other way" {
+  // Two tabs work out the tones at each of 24 turns.
   set_time_limit(240s)
+
   choices: List<Turn> = [:reload, :change_mystery, :switch_way, :switch_way, :tug, :tug, :tug]
   expect take_turns([open_page(), open_by_ear()], 3, choices).size == 4
 }
 
 test "another tab's change can be undone, and it closes a dialog about the old drum's match" {
-  set_time_limit(120s)
   first = open_page()
   match_the_egg(first)
   second = open_page()
@@ -127,7 +127,6 @@ test "another tab's change can be undone, and it closes a dialog about the old d
 }
 
 test "the page opens on the mystery that was last chosen, though its drum wasn't touched" {
-  set_time_limit(120s)
   tab = open_page()
   tab.click("Mystery V")
   tab.reload()
@@ -135,7 +134,6 @@ test "the page opens on the mystery that was last chosen, though its drum wasn't
 }
 
 test "work that couldn't be saved stays on the bench, and is saved once there's room" {
-  set_time_limit(120s)
   tab = open_page()
   drag(tab, [(800, 500), (850, 500)])
   tab.set_storage_full(true)

@@ -59,7 +59,6 @@ test "the slider comes back to the largest size that fits" {
 }
 
 test "Escape takes back a drag of the slider, and the rest of that drag does nothing" {
-  set_time_limit(120s)
   tab = open_page()
   width = tab.bounding_box("Size").width
   tab.point_at("Size", 0.3 * width, 8.0)
@@ -73,7 +72,6 @@ test "Escape takes back a drag of the slider, and the rest of that drag does not
 }
 
 test "a touch on the slider that turns into a scroll leaves the drum as it was" {
-  set_time_limit(120s)
   tab = open_page()
   tab.finger_down("Size", 40.0, 8.0)
   expect extent(tab) != round_extent
@@ -82,7 +80,9 @@ test "a touch on the slider that turns into a scroll leaves the drum as it was" 
 }
 
 test "200 presses of Left leave the drum round, and each is a step to undo" {
+  // Each press works out the tones.
   set_time_limit(240s)
+
   tab = open_page()
   press_on_size(tab, "left", times: 200)
   expect is_round(tab, 200.0) and tones(tab) == "329 Hz, 523 Hz, 523 Hz"
@@ -91,14 +91,18 @@ test "200 presses of Left leave the drum round, and each is a step to undo" {
 }
 
 test "100 short drags leave the drum round" {
+  // Each drag works out the tones twice or more.
   set_time_limit(360s)
+
   tab = open_page()
   for turn in 1..=100 { drag_size(tab, 602 - 2 * turn, 600 - 2 * turn) }
   expect is_round(tab, 200.0) and tones(tab) == "329 Hz, 523 Hz, 523 Hz"
 }
 
 test "listening and checking between the presses leave the drum round" {
+  // Each of the 200 presses works out the tones.
   set_time_limit(240s)
+
   tab = open_by_ear()
   for _ in 0..20 {
     press_on_size(tab, "left", times: 10)
@@ -111,7 +115,9 @@ test "listening and checking between the presses leave the drum round" {
 }
 
 test "the Clover matches again when the keys bring it back to its size" {
+  // Each of the 120 presses works out the tones.
   set_time_limit(240s)
+
   tab = open_save(:clover, Mystery.clover.outline())
   tab.click("Keep shaping")
   expect tab.value("Size") == "620"
@@ -122,7 +128,9 @@ test "the Clover matches again when the keys bring it back to its size" {
 }
 
 test "Size keeps a lobe that was tugged between presses, and the round drum once that's undone" {
+  // Each of the 81 presses works out the tones.
   set_time_limit(240s)
+
   tab = open_page()
   press_on_size(tab, "left", times: 20)
   tab.click("Finger")
@@ -141,7 +149,9 @@ test "Size keeps a lobe that was tugged between presses, and the round drum once
 type Change = reset | closest | hint | key_on_rim | other_tab | other_puzzle
 
 test "after any other change, Size scales the drum that's on the board" {
+  // It works out six tones at each press, and may ask for a hint.
   set_time_limit(240s)
+
   tab = open_page()
   tab.click("Mystery VII")
   drag(tab, [(800, 500), (900, 500)])
@@ -166,7 +176,9 @@ test "after any other change, Size scales the drum that's on the board" {
 }
 
 test "a held key is one step, so Undo still reaches the drums from before it" {
+  // Each of the 111 repeats works out the tones.
   set_time_limit(240s)
+
   tab = open_page()
   drag(tab, [(800, 500), (900, 500)])
   tugged = rim(tab)
@@ -184,7 +196,9 @@ test "a held key is one step, so Undo still reaches the drums from before it" {
 }
 
 test "the sizes that a held key passes don't count for Closest, and Escape ends what it does" {
+  // Each of the 250 repeats works out the tones.
   set_time_limit(240s)
+
   tab = open_page()
   tab.focus("Size")
   hold_key(tab, "right", 200)
@@ -206,7 +220,6 @@ test "the sizes that a held key passes don't count for Closest, and Escape ends 
 }
 
 test "Size shows a drum that fills the board, moves it by one, and can fill the board again" {
-  set_time_limit(120s)
   tab = open_page()
   tab.click("Draw")
   drag(tab, [(50, 50), (950, 50), (950, 950), (50, 950), (50, 60)])
@@ -226,7 +239,6 @@ test "Size shows a drum that fills the board, moves it by one, and can fill the 
 }
 
 test "Size shows a very small drum, and moves it by one until it would be refused" {
-  set_time_limit(120s)
   tab = open_save(:egg, Outline.circle(92.5))
   expect tab.value("Size") == "185" and tab.texts(css(".yours"))[0] == "708 Hz"
   press_on_size(tab, "right")
@@ -251,7 +263,9 @@ fn odd_drums() -> List<Outline> {
 fn true_size(tab: BrowserTab) -> Int { rim(tab).exact_size().round().to_int_clamped() }
 
 test "Size shows any drum's true size, an arrow moves it by one, and End fills the board" {
+  // It makes 17 presses, on drums that are slow to work out.
   set_time_limit(240s)
+
   tab = open_save(:egg, odd_drums()[each(0..4)])
   for (key, change, times) in [("left", -1, 6), ("right", 1, 8), ("end", 0, 1), ("left", -1, 2)] {
     for _ in 0..times {
@@ -271,7 +285,6 @@ test "Size shows any drum's true size, an arrow moves it by one, and End fills t
 }
 
 test "Size is right when Undo and Redo go between drums that need different tracks" {
-  set_time_limit(120s)
   tab = open_save(:egg, rectangle(50, 50, 900, 900))
   press_on_size(tab, "home")
   press_on_size(tab, "left", times: 2)

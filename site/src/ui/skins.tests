@@ -41,7 +41,6 @@ test "a long drum's pictures show it bulging, rocking lengthwise and rocking sid
 }
 
 test "the skin on the board rises and sinks" {
-  set_time_limit(120s)
   tab = open_page()
   tab.set_frame_rate(10)
   expect becomes_true(4s, () => on_board(tab, 360.0, 460.0) == :sunken)

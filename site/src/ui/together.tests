@@ -31,7 +31,6 @@ with test_tabs, Speaker = Listener {}
 fn pressed(tab: BrowserTab) -> Int { tab.count(css(".tones .together[aria-pressed=true]")) }
 
 test "Together holds a tone of both drums, follows Size, and outlasts Mute" {
-  set_time_limit(120s)
   tab = if each(false, true) { open_by_ear() } else { open_page() }
   tab.click("Together 1")
   expect Speaker.heard == "220.0 and 195.5" and pressed(tab) == 1
@@ -54,7 +53,6 @@ test "Together holds a tone of both drums, follows Size, and outlasts Mute" {
 }
 
 test "a pair follows a drag, Undo, Redo, Reset and Escape with no break, hum or ring" {
-  set_time_limit(120s)
   tab = open_page()
   tab.click("Together 1")
   hold(tab, [(800, 500), (900, 500)])
@@ -72,7 +70,6 @@ test "a pair follows a drag, Undo, Redo, Reset and Escape with no break, hum or 
 }
 
 test "a held key hums and then rings, unless a pair is following it" {
-  set_time_limit(120s)
   tab = open_page()
   control = each("Size", "The rim")
   tab.focus(control)
@@ -90,7 +87,6 @@ test "a held key hums and then rings, unless a pair is following it" {
 }
 
 test "a pair follows another tab's change" {
-  set_time_limit(120s)
   (first, second) = (open_page(), open_page())
   first.click("Together 1")
   second.click("Mute")
@@ -99,7 +95,6 @@ test "a pair follows another tab's change" {
 }
 
 test "a refusal leaves the last good drum sounding" {
-  set_time_limit(120s)
   tab = open_page()
   tab.click("Together 1")
   tab.click("Draw")
@@ -109,7 +104,6 @@ test "a refusal leaves the last good drum sounding" {
 }
 
 test "a pair ends in silence at a second press, another puzzle or the unveiling" {
-  set_time_limit(120s)
   tab = open_page()
   tab.click("Mystery VIII")
   tab.click("Together 6")
@@ -133,7 +127,6 @@ test "a pair ends in silence at a second press, another puzzle or the unveiling"
 }
 
 test "any other sound ends a pair, and a pair stops a recital" {
-  set_time_limit(120s)
   tab = open_page()
   for button in ["Hear yours", "Your tone 2", "The mystery's tone 1, 196 Hz", "The rim"] {
     tab.click("Together 1")
@@ -145,7 +138,6 @@ test "any other sound ends a pair, and a pair stops a recital" {
 }
 
 test "a pair that's chosen or changed while muted is heard only on unmuting" {
-  set_time_limit(120s)
   tab = open_page()
   tab.click("Mute")
   tab.click("Together 1")
@@ -156,7 +148,6 @@ test "a pair that's chosen or changed while muted is heard only on unmuting" {
 }
 
 test "equal pitches are held as one tone" {
-  set_time_limit(120s)
   tab = open_page(round_gift(600))
   tab.click("Keep shaping")
   tab.click("Together 1")
@@ -164,7 +155,6 @@ test "equal pitches are held as one tone" {
 }
 
 test "switching the way of playing ends any sound, and brings up the other drum silently" {
-  set_time_limit(120s)
   tab = open_page()
   tab.type("Size", "500")
   tab.click("By ear")
@@ -176,7 +166,6 @@ test "switching the way of playing ends any sound, and brings up the other drum 
 }
 
 test "by ear, a pair outlasts a refusal and a check, and ends at the check that wins" {
-  set_time_limit(120s)
   tab = open_by_ear()
   tab.click("Together 1")
   tab.click("Draw")

@@ -50,7 +50,6 @@ const near_misses: List<(Mystery, Int, F64)> = [
 ]
 
 test "a mystery isn't won while any one of its tones is out" {
-  set_time_limit(120s)
   tab = open_page()
   for tone, (mystery, held, length) in near_misses {
     hidden = mystery.outline()
