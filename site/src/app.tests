@@ -22,3 +22,15 @@ test "random steps by ear break nothing" {
   tab.run_random_steps(50)
   expect tab.count(css(".board .pot")) == 1
 }
+
+test "README.md's example matches Mystery I" {
+  tab = open_page()
+  tab.click("Hint")
+  expect tab.count(css(".arrow")) == 1
+  tab.click("Do it for me")
+  expect tab.texts(css(".yours")) == ["202 Hz", "302 Hz", "338 Hz"]
+  tab.click("Hint")
+  expect tab.has_text(css(".caption"), "make the drum larger")
+  tab.click("Do it for me")
+  expect tab.is_visible("It was the Egg")
+}
